@@ -1,0 +1,146 @@
+// The rules of one night, whoever is playing: whose turn it is, what they may do, and who wins.
+import arrays
+import ./nest { Nest, Thing }
+import ./ring { Place, Shuffle }
+
+pub const hour_count = 6
+pub const shuffles_per_hour = 2
+
+// The thief can't swap in two hours running, so this is the most that a night has room for.
+pub const stone_count = hour_count / 2
+
+// The thief wins by leaving this many stones unfound.
+pub const stones_to_win = 2
+
+pub type Hour = Int where 1 <= it <= hour_count
+pub type Role = mother | thief
+pub type Accusation = [Place; stone_count]
+pub type Move = shuffle(Shuffle) | swap(Place) | pass | look(Place) | point(Accusation)
+pub type Phase = shuffling | swapping | looking | pointing | over(Accusation)
+pub type Refusal = out_of_turn | not_shuffled(Place) | repeated_place
+
+pub data Sight { place: Place, thing: Thing }
+
+// A swap's Sight is of what the thief took away.
+pub type Action = shuffled(Shuffle) | swapped(Sight) | looked([Sight; 3])
+
+pub data Event { hour: Hour, action: Action }
+
+pub type Game {
+  pub readonly nest: Nest,
+  pub readonly hour: Hour = 1,
+  pub readonly phase: Phase = :shuffling,
+  pub readonly history: List<Event> = [],
+}
+
+pub fn Role.opponent(self) -> Role {
+  if self is :mother { :thief } else { :mother }
+}
+
+// The mother feels every shuffle, and the thief sees whatever she uncovers. Only swaps are secret.
+pub fn Role.witnesses(self, event: Event) -> Bool {
+  self is :thief or event.action is not :swapped(_)
+}
+
+pub fn Phase.mover(self) -> Role? {
+  match self {
+    :shuffling | :swapping => :thief
+    :looking | :pointing => :mother
+    :over(_) => none
+  }
+}
+
+// Returns the places that the mother uncovers when she lifts herself at `center`.
+pub fn uncovered(center: Place) -> [Place; 3] {
+  [ring.clockwise(center, -1), center, ring.clockwise(center, 1)]
+}
+
+// Lists the places that these events show to have been shuffled in this hour.
+pub fn shuffled_places(events: [Event], hour: Hour) -> List<Place> {
+  ring.places.filter(place => events.any(event => {
+    event.hour == hour and event.action is :shuffled(shuffle) and shuffle.arc().has(place)
+  }))
+}
+
+pub fn Game.new() -> Game { Game { nest: Nest() } }
+
+pub fn Game.shuffles_this_hour(self) -> Int {
+  @history.count(event => event.hour == @hour and event.action is :shuffled(_))
+}
+
+// A swap needs a shuffle to cover it.
+pub fn Game.swappable_places(self) -> List<Place> { shuffled_places(@history, @hour) }
+
+// For the hour after a swap, the thief is still hiding what it took.
+pub fn Game.are_claws_full(self) -> Bool {
+  @history.any(event => event.hour == @hour - 1 and event.action is :swapped(_))
+}
+
+pub fn Game.unfound_stones(self, accusation: Accusation) -> List<Place> {
+  @nest.stone_places().filter(place => not accusation.has(place))
+}
+
+pub fn Game.winner(self, accusation: Accusation) -> Role {
+  if @unfound_stones(accusation).size >= stones_to_win { :thief } else { :mother }
+}
+
+fn Game.refusal(self, move: Move) -> Refusal? {
+  match (@phase, move) {
+    (:shuffling, :shuffle(_)) | (:swapping, :pass) | (:looking, :look(_)) => none
+    (:swapping, :swap(place)) => {
+      if @swappable_places().has(place) { none } else { :not_shuffled(place) }
+    }
+    (:pointing, :point(places)) => {
+      if Set.of(places).size == places.size { none } else { :repeated_place }
+    }
+    else => :out_of_turn
+  }
+}
+
+// Makes the move, and returns the event that it adds to the history, if there was anything to see.
+pub fn Game.play(edit self, move: Move) -> Event? {
+  // A refused move costs nothing.
+  claim if fails { identical(self, old self) }
+
+  if @refusal(move) is some(reason) { fail reason }
+
+  var event: Event? = none
+  match move {
+    :shuffle(shuffle) => {
+      @nest.shuffle(shuffle)
+      event = @record(:shuffled(shuffle))
+      if @shuffles_this_hour() == shuffles_per_hour {
+        @phase = if @are_claws_full() { :looking } else { :swapping }
+      }
+    }
+    :swap(place) => {
+      thing = @nest.swap_for_stone(place)
+      event = @record(:swapped(Sight { place, thing }))
+      @phase = :looking
+    }
+    :pass => @phase = :looking
+    :look(center) => {
+      sights = arrays.map(uncovered(center), place => Sight { place, thing: @nest.at(place) })
+      event = @record(:looked(sights))
+      @end_hour()
+    }
+    :point(accusation) => @phase = :over(accusation)
+  }
+
+  event
+}
+
+fn Game.record(edit self, action: Action) -> Event {
+  event = Event { hour: @hour, action }
+  @history.push(event)
+  event
+}
+
+fn Game.end_hour(edit self) {
+  if @hour == hour_count {
+    @phase = :pointing
+  } else {
+    @hour += 1
+    @phase = :shuffling
+  }
+}
