@@ -1,0 +1,55 @@
+// All that the computer knows. An event that's dropped from here leaves nothing behind.
+import ./game { Event }
+
+// A stone is a shock, so the sight of one fades as if it had come this much later.
+const extra_hours_for_stones = 2
+
+pub type Limit = Int where it >= 1
+
+// The events are held in the order in which they happened.
+pub type Memory { pub readonly limit: Limit, pub readonly held: List<Event> = [] }
+  // The computer never holds more memories than its stated limit.
+  claim @held.size <= @limit
+
+pub fn Memory.new(limit: Limit) -> Memory { Memory { limit } }
+
+fn shows_stone(event: Event) -> Bool {
+  match event.action {
+    :shuffled(_) => false
+    :swapped(_) => true
+    :looked(sights) => sights.any(sight => sight.thing is :stone)
+  }
+}
+
+fn vividness(event: Event) -> Int {
+  event.hour + if shows_stone(event) { extra_hours_for_stones } else { 0 }
+}
+
+// Takes in an event. A full memory first drops its faintest one, the oldest if there's a tie, and
+// returns it.
+pub fn Memory.witness(edit self, event: Event) -> Event? {
+  claim @limit == old @limit
+
+  // It forgets only when it must, and then only one thing. Nothing gets in but the new event.
+  claim (result is none) == (old @held.size < @limit)
+  claim if result is none { @held == old @held + [event] }
+  claim if result is some(dropped) {
+    any at in 0..@limit {
+      (old @held)[at] == dropped and @held == (old @held)[..at] + (old @held)[at + 1..] + [event]
+    }
+  }
+
+  // It favors what's recent: only the sight of a stone outlasts something from a later hour.
+  claim if result is some(dropped) {
+    every other in old @held { other.hour >= dropped.hour or shows_stone(other) }
+  }
+
+  var forgotten: Event? = none
+  if @held.size == @limit {
+    faintest = @held.find_min_by(vividness) else panic("a full memory holds something")
+    forgotten = @held.remove(faintest)
+  }
+
+  @held.push(event)
+  forgotten
+}

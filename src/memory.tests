@@ -1,0 +1,27 @@
+import ./sample_events { looked, shuffled }
+
+test "a full memory drops its oldest event" {
+  var memory = Memory(2)
+  eggs = looked(1, 2, [:egg(:a), :egg(:b), :egg(:c)])
+  expect memory.witness(shuffled(1, 4, 5)) is none
+  expect memory.witness(eggs) is none
+  expect memory.witness(shuffled(2, 6, 7)) == shuffled(1, 4, 5)
+  expect memory.witness(shuffled(2, 8, 9)) == eggs
+  expect memory.held == [shuffled(2, 6, 7), shuffled(2, 8, 9)]
+}
+
+test "the sight of a stone outlasts the next hour's shuffles, but fades in the end" {
+  var memory = Memory(2)
+  stone = looked(1, 2, [:egg(:a), :stone, :egg(:c)])
+  _ = memory.witness(stone)
+  _ = memory.witness(shuffled(2, 2, 5))
+  expect memory.witness(shuffled(3, 6, 7)) == shuffled(2, 2, 5)
+  expect memory.witness(shuffled(3, 8, 9)) == stone
+}
+
+test "a memory of one holds just the latest event" (first: Event, second: Event) {
+  var memory = Memory(1)
+  _ = memory.witness(first)
+  expect memory.witness(second) == first
+  expect memory.held == [second]
+}
