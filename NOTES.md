@@ -1,11 +1,12 @@
 # Notes
 
 ## Open questions
-- The brief doesn't say how a duel is won, or how long it lasts. Here it's one night of six hours
-  on a ring of twelve places, and the thief wins if two of its three stones go unfound.
+- The brief doesn't say how a duel is won, or how long it lasts. Here it's one night of seven hours
+  on a ring of twelve places, and the thief wins if any of its three stones goes unfound.
 - It doesn't say what one memory is. Here it's one thing that the computer witnessed: a shuffle, a
-  look, or a swap of its own. So it can keep the sight of a stone and lose the shuffle that moved it.
-- It doesn't say what the mother sees of the thief. Here she feels every shuffle, but never a swap.
+  look or a swap. So it can keep the sight of a stone and lose the shuffle that moved it.
+- It doesn't say what the mother sees of the thief. Here she feels every shuffle, and hears a swap
+  without learning where it was.
 
 ## Rules that must always hold
 1. The ring always has twelve places.
@@ -13,5 +14,5 @@
 3. The computer never holds more memories than its stated limit.
 4. The computer never acts on a memory that it has dropped, and never peeks at the real nest.
 5. A shuffle moves things just as it's announced, so a player who keeps track is always right.
-6. The mother isn't told of a swap before dawn.
+6. The mother isn't told where a swap was until the duel is over.
 7. A mistyped or refused move costs nothing.

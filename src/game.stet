@@ -3,33 +3,29 @@ import arrays
 import ./nest { Nest, Thing }
 import ./ring { Place, Shuffle }
 
-pub const hour_count = 6
-pub const shuffles_per_hour = 2
+pub const hour_count = 7
 
-// The thief can't swap in two hours running, so this is the most that a night has room for.
+// The thief can't swap in two hours running, nor in the last, so a night has room for no more.
 pub const stone_count = hour_count / 2
-
-// The thief wins by leaving this many stones unfound.
-pub const stones_to_win = 2
 
 pub type Hour = Int where 1 <= it <= hour_count
 pub type Role = mother | thief
 pub type Accusation = [Place; stone_count]
 pub type Move = shuffle(Shuffle) | swap(Place) | pass | look(Place) | point(Accusation)
-pub type Phase = shuffling | swapping | looking | pointing | over(Accusation)
+pub type Phase = first_shuffle | second_shuffle | swapping | looking | pointing | over(Accusation)
 pub type Refusal = out_of_turn | not_shuffled(Place) | repeated_place
 
 pub data Sight { place: Place, thing: Thing }
 
-// A swap's Sight is of what the thief took away.
-pub type Action = shuffled(Shuffle) | swapped(Sight) | looked([Sight; 3])
+// A swap's Sight is of what the thief took away. A clack is all that the mother gets of a swap.
+pub type Action = shuffled(Shuffle) | swapped(Sight) | clacked | looked([Sight; 3])
 
 pub data Event { hour: Hour, action: Action }
 
 pub type Game {
   pub readonly nest: Nest,
   pub readonly hour: Hour = 1,
-  pub readonly phase: Phase = :shuffling,
+  pub readonly phase: Phase = :first_shuffle,
   pub readonly history: List<Event> = [],
 }
 
@@ -37,14 +33,18 @@ pub fn Role.opponent(self) -> Role {
   if self is :mother { :thief } else { :mother }
 }
 
-// The mother feels every shuffle, and the thief sees whatever she uncovers. Only swaps are secret.
-pub fn Role.witnesses(self, event: Event) -> Bool {
-  self is :thief or event.action is not :swapped(_)
+// The mother feels every shuffle, and the thief sees whatever she uncovers. But she only hears a
+// swap, and can't tell where it was.
+pub fn Role.perceive(self, event: Event) -> Event {
+  claim if self is :mother { result.action is not :swapped(_) }
+
+  if self is :mother and event.action is :swapped(_) { return Event { ..event, action: :clacked } }
+  event
 }
 
 pub fn Phase.mover(self) -> Role? {
   match self {
-    :shuffling | :swapping => :thief
+    :first_shuffle | :second_shuffle | :swapping => :thief
     :looking | :pointing => :mother
     :over(_) => none
   }
@@ -64,16 +64,14 @@ pub fn shuffled_places(events: [Event], hour: Hour) -> List<Place> {
 
 pub fn Game.new() -> Game { Game { nest: Nest() } }
 
-pub fn Game.shuffles_this_hour(self) -> Int {
-  @history.count(event => event.hour == @hour and event.action is :shuffled(_))
-}
-
 // A swap needs a shuffle to cover it.
 pub fn Game.swappable_places(self) -> List<Place> { shuffled_places(@history, @hour) }
 
-// For the hour after a swap, the thief is still hiding what it took.
-pub fn Game.are_claws_full(self) -> Bool {
-  @history.any(event => event.hour == @hour - 1 and event.action is :swapped(_))
+// For the hour after a swap, the thief is still hiding what it took. The last hour is too light,
+// which gives the mother at least two looks for every stone.
+fn Game.may_swap(self) -> Bool {
+  @hour < hour_count
+    and not @history.any(event => event.hour == @hour - 1 and event.action is :swapped(_))
 }
 
 pub fn Game.unfound_stones(self, accusation: Accusation) -> List<Place> {
@@ -81,12 +79,13 @@ pub fn Game.unfound_stones(self, accusation: Accusation) -> List<Place> {
 }
 
 pub fn Game.winner(self, accusation: Accusation) -> Role {
-  if @unfound_stones(accusation).size >= stones_to_win { :thief } else { :mother }
+  if @unfound_stones(accusation).is_empty() { :mother } else { :thief }
 }
 
 fn Game.refusal(self, move: Move) -> Refusal? {
   match (@phase, move) {
-    (:shuffling, :shuffle(_)) | (:swapping, :pass) | (:looking, :look(_)) => none
+    (:first_shuffle | :second_shuffle, :shuffle(_)) => none
+    (:swapping, :pass) | (:looking, :look(_)) => none
     (:swapping, :swap(place)) => {
       if @swappable_places().has(place) { none } else { :not_shuffled(place) }
     }
@@ -109,8 +108,10 @@ pub fn Game.play(edit self, move: Move) -> Event? {
     :shuffle(shuffle) => {
       @nest.shuffle(shuffle)
       event = @record(:shuffled(shuffle))
-      if @shuffles_this_hour() == shuffles_per_hour {
-        @phase = if @are_claws_full() { :looking } else { :swapping }
+      if @phase is :first_shuffle {
+        @phase = :second_shuffle
+      } else {
+        @phase = if @may_swap() { :swapping } else { :looking }
       }
     }
     :swap(place) => {
@@ -141,6 +142,6 @@ fn Game.end_hour(edit self) {
     @phase = :pointing
   } else {
     @hour += 1
-    @phase = :shuffling
+    @phase = :first_shuffle
   }
 }

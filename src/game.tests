@@ -16,6 +16,8 @@ fn night_with_swaps(places: [Place; 3]) -> Game {
     _ = game.play(:look(1))
   }
 
+  game.stir(1)
+  _ = game.play(:look(1))
   game
 }
 
@@ -29,7 +31,7 @@ test "a look shows a place and both its neighbors" {
     Sight { place: 1, thing: :stone },
   ]
   expect game.play(:look(12)) == Event { hour: 1, action: :looked(sights) }
-  expect game.hour == 2 and game.phase == :shuffling
+  expect game.hour == 2 and game.phase == :first_shuffle
 }
 
 test "a swap needs the cover of one of this hour's shuffles" {
@@ -52,17 +54,30 @@ test "the thief can't swap in two hours running" {
   expect game.play(:swap(2)) fails :out_of_turn
 }
 
-test "the thief wins if two stones go unfound" {
+test "the thief can't swap in the last hour" {
+  var game = Game()
+  for _ in 1..hour_count {
+    game.stir(1)
+    _ = game.play(:pass)
+    _ = game.play(:look(1))
+  }
+
+  game.stir(1)
+  expect game.play(:swap(1)) fails :out_of_turn
+}
+
+test "the thief wins if a stone goes unfound" {
   game = night_with_swaps([2, 5, 9])
   expect game.winner([9, 5, 2]) == :mother
-  expect game.winner([2, 5, 10]) == :mother
+  expect game.winner([2, 5, 10]) == :thief
   expect game.winner([2, 6, 10]) == :thief
   expect game.winner([3, 6, 10]) == :thief
 }
 
 test "a stone that's swapped for a stone counts once" {
   game = night_with_swaps([2, 2, 9])
-  expect game.winner([9, 10, 11]) == :mother
+  expect game.winner([2, 9, 10]) == :mother
+  expect game.winner([9, 10, 11]) == :thief
   expect game.winner([10, 11, 12]) == :thief
 }
 

@@ -15,7 +15,7 @@ pub fn Memory.new(limit: Limit) -> Memory { Memory { limit } }
 
 fn shows_stone(event: Event) -> Bool {
   match event.action {
-    :shuffled(_) => false
+    :shuffled(_) | :clacked => false
     :swapped(_) => true
     :looked(sights) => sights.any(sight => sight.thing is :stone)
   }

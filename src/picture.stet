@@ -4,11 +4,12 @@ import ./game { Event, Hour, Sight }
 import ./nest { Thing }
 import ./ring { Place, Ring }
 
-pub data Glimpse { thing: Thing, hour: Hour }
+// A glimpse is secret if it's of a stone that the thief has left, and the mother hasn't uncovered.
+pub data Glimpse { thing: Thing, hour: Hour, is_secret: Bool = false }
 
 pub data Belief {
   glimpse: Glimpse? = none,  // the latest sight of what's thought to lie here
-  shuffles: Size = 0,        // how often it has been shuffled since, each time a chance for a swap
+  suspected: Hour? = none,   // the latest hour since then in which it may have been swapped
 }
 
 pub type Picture = Ring<Belief>
@@ -17,18 +18,23 @@ pub fn Belief.thing(self) -> Thing? { @glimpse?.thing }
 
 pub fn Belief.is_stone(self) -> Bool { @thing() is some(:stone) }
 
+pub fn Belief.stone(self) -> Glimpse? {
+  if @is_stone() { @glimpse } else { none }
+}
+
 // Replays the events. If a shuffle is missing from them, what it moved stays in its old place.
 pub fn imagine(events: [Event]) -> Picture {
   var picture: Picture = Ring { items: [Belief {}; ring.place_count] }
   for event in events {
     match event.action {
-      :shuffled(shuffle) => {
-        picture.shuffle(shuffle)
-        for place in shuffle.arc() { picture.items[place - 1].shuffles += 1 }
+      :shuffled(shuffle) => picture.shuffle(shuffle)
+      :clacked => for place in game.shuffled_places(events, event.hour) {
+        picture.set(place, Belief { ..picture.at(place), suspected: event.hour })
       }
       :swapped(taken) => {
         see(edit picture, taken, event.hour)
-        see(edit picture, Sight { ..taken, thing: :stone }, event.hour)
+        glimpse = Glimpse { thing: :stone, hour: event.hour, is_secret: true }
+        picture.set(taken.place, Belief { glimpse })
       }
       :looked(sights) => for sight in sights { see(edit picture, sight, event.hour) }
     }
@@ -43,6 +49,14 @@ fn see(edit picture: Picture, sight: Sight, hour: Hour) {
   if sight.thing is :egg(_) {
     for edit belief in picture.items {
       if belief.thing() == sight.thing { belief.glimpse = none }
+    }
+  }
+
+  // A new stone explains its clack, which clears that hour's other suspects.
+  expected = picture.at(sight.place)
+  if sight.thing is :stone and not expected.is_stone() {
+    for edit belief in picture.items {
+      if belief.suspected == expected.suspected { belief.suspected = none }
     }
   }
 

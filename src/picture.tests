@@ -1,4 +1,4 @@
-import ./sample_events { looked, shuffled, swapped }
+import ./sample_events { clacked, looked, shuffled, swapped }
 
 fn stone_at_2() -> Event { looked(1, 2, [:egg(:a), :stone, :egg(:c)]) }
 
@@ -11,9 +11,26 @@ test "a sight follows the shuffles that are remembered, and no others" {
   expect stone_places(imagine([stone_at_2(), shuffled(2, 5, 6)])) == [2]
 }
 
-test "shuffles raise doubts, and a look settles them" {
-  picture = imagine([shuffled(1, 2, 5), shuffled(1, 4, 3), stone_at_2()])
-  expect picture.items.map(belief => belief.shuffles) == [0, 0, 0, 2, 1, 0, 0, 0, 0, 0, 0, 0]
+fn suspects(events: [Event]) -> List<Place> {
+  picture = imagine(events)
+  ring.places.filter(place => picture.at(place).suspected is not none)
+}
+
+test "a clack casts suspicion on what was shuffled that hour, wherever it goes next" {
+  events = [shuffled(1, 7, 8), shuffled(2, 2, 5), clacked(2), shuffled(3, 5, 6)]
+  expect suspects(events) == [2, 3, 4, 6]
+  expect suspects(events[2..]) == []
+}
+
+test "a look clears the eggs that it shows, and finding the stone clears the rest" {
+  eggs = looked(1, 2, [:egg(:a), :egg(:c), :egg(:d)])
+  expect suspects([shuffled(1, 2, 5), clacked(1), eggs]) == [4, 5]
+  expect suspects([shuffled(1, 2, 5), clacked(1), stone_at_2()]) == []
+}
+
+test "a stone that she already knew of doesn't explain a new clack" {
+  again = looked(3, 6, [:stone, :egg(:f), :egg(:g)])
+  expect suspects([stone_at_2(), shuffled(3, 2, 5), clacked(3), again]) == [2, 3, 4]
 }
 
 test "an egg is imagined in one place at most, but a stone may be counted twice" {

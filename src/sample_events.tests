@@ -12,6 +12,8 @@ pub fn swapped(hour: Hour, place: Place, thing: Thing) -> Event {
   Event { hour, action: :swapped(Sight { place, thing }) }
 }
 
+pub fn clacked(hour: Hour) -> Event { Event { hour, action: :clacked } }
+
 pub fn looked(hour: Hour, center: Place, things: [Thing; 3]) -> Event {
   places = game.uncovered(center)
   sights: [Sight; 3] = arrays.filled_by(at => Sight { place: places[at], thing: things[at] })

@@ -1,0 +1,115 @@
+// How the computer plays either role. It's given its memories and the turn, and never the Game, so
+// it has no way to see the real nest or anything that it has dropped.
+import random { Rng }
+import ./game { Accusation, Event, Hour, Move, Phase }
+import ./picture { Belief }
+import ./ring { Place, Shuffle }
+
+const ideas_per_shuffle = 4
+
+pub fn choose(memories: [Event], hour: Hour, phase: Phase, seed: Int) -> Move {
+  require phase is not :over(_)
+
+  var dice = dice_for_turn(seed, hour, phase)
+  match phase {
+    :first_shuffle | :second_shuffle => :shuffle(choose_shuffle(memories, hour, edit dice))
+    :swapping => choose_swap(memories, hour, edit dice)
+    :looking => :look(choose_look(memories, hour, edit dice))
+    :pointing => :point(choose_accusation(memories, edit dice))
+    :over(_) => never
+  }
+}
+
+// Each turn has dice of its own, so that even their state owes nothing to earlier decisions.
+fn dice_for_turn(seed: Int, hour: Hour, phase: Phase) -> Rng {
+  step = match phase {
+    :first_shuffle => 0
+    :second_shuffle => 1
+    :swapping => 2
+    :looking => 3
+    :pointing | :over(_) => 4
+  }
+
+  random.stream(seed, hour * 5 + step)
+}
+
+// Sorts by falling score, and leaves ties to chance.
+fn best_first<T: Copy>(choices: [T], edit dice: Rng, score: fn(T) -> Int) -> List<T> {
+  var ranked = copy choices
+  dice.shuffle(edit ranked)
+  ranked.sort_by(choice => -score(choice))
+  ranked
+}
+
+fn choose_look(memories: [Event], hour: Hour, edit dice: Rng) -> Place {
+  imagined = picture.imagine(memories)
+  best_first(ring.places, edit dice, center => {
+    game.uncovered(center).sum(place => curiosity(imagined.at(place), hour))
+  })[0]
+}
+
+// How much the mother wants to see a place. She goes back to a stone as the sight of it grows old.
+fn curiosity(belief: Belief, now: Hour) -> Int {
+  if belief.stone() is some(glimpse) { 3 * (now - glimpse.hour) } else { doubt(belief) }
+}
+
+fn doubt(belief: Belief) -> Int {
+  if belief.suspected is not none { 6 } else if belief.glimpse is none { 2 } else { 0 }
+}
+
+fn choose_accusation(memories: [Event], edit dice: Rng) -> Accusation {
+  imagined = picture.imagine(memories)
+  suspects = best_first(ring.places, edit dice, place => suspicion(imagined.at(place)))
+  [suspects[0], suspects[1], suspects[2]]
+}
+
+// How much the mother wants to point at a place: stones first, the freshest sight leading, and then
+// whatever she doubts most.
+fn suspicion(belief: Belief) -> Int {
+  if belief.stone() is some(glimpse) { 100 + glimpse.hour } else { doubt(belief) }
+}
+
+fn random_shuffle(edit dice: Rng) -> Shuffle {
+  from = dice.between(1, ring.place_count)
+  steps = dice.between(1, ring.longest_arc - 1)
+  Shuffle { from, to: ring.clockwise(from, if dice.below(2) == 0 { steps } else { -steps }) }
+}
+
+// The thief weighs only a few ideas, which keeps it hard to read.
+fn choose_shuffle(memories: [Event], hour: Hour, edit dice: Rng) -> Shuffle {
+  imagined = picture.imagine(memories)
+  covered = game.shuffled_places(memories, hour)
+  ideas = List.filled_by(ideas_per_shuffle, _ => random_shuffle(edit dice))
+  best_first(ideas, edit dice, idea => {
+    idea.arc().sum(place => urge_to_move(imagined.at(place), covered.has(place)))
+  })[0]
+}
+
+// A secret stone is best left in peace, and one that she has seen is best kept moving. Any other
+// place is worth shuffling once an hour, to give her more to check.
+fn urge_to_move(belief: Belief, is_covered: Bool) -> Int {
+  if belief.stone() is some(glimpse) {
+    return if glimpse.is_secret { -3 } else { 2 }
+  }
+
+  if is_covered { 0 } else { 1 }
+}
+
+fn choose_swap(memories: [Event], hour: Hour, edit dice: Rng) -> Move {
+  // Waiting out an odd hour still leaves time for every stone, and keeps the mother guessing.
+  if hour % 2 == 1 and dice.below(3) == 0 { return :pass }
+
+  // The shuffle that it has just made is always remembered, so there's a place to choose.
+  imagined = picture.imagine(memories)
+  covered = game.shuffled_places(memories, hour)
+  :swap(best_first(covered, edit dice, place => temptation(imagined.at(place)))[0])
+}
+
+// An egg that she has uncovered is the best prize: it's sure to be an egg, and she trusts it.
+fn temptation(belief: Belief) -> Int {
+  match belief.thing() {
+    some(:egg(_)) => 2
+    none => 1
+    some(:stone) => 0
+  }
+}
