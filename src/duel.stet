@@ -1,0 +1,68 @@
+// A game between the player and the computer, and what each of them gets to know of it.
+import ./computer
+import ./game { Event, Game, Move, Role }
+import ./memory { Limit, Memory }
+
+pub type Duel {
+  pub readonly player: Role,
+  pub readonly seed: Int,
+  pub readonly game: Game,
+  pub readonly memory: Memory,
+}
+  // As the mother, the computer is never told where a swap was.
+  claim if @player is :thief {
+    every event in @memory.held { event.action is not :swapped(_) }
+  }
+
+// What the player learns from a move: what happened, and what that pushed out of the computer's
+// memory.
+pub data Report { event: Event, forgotten: Event? }
+
+pub fn Duel.new(player: Role, limit: Limit, seed: Int) -> Duel {
+  claim result.memory.limit == limit and result.memory.held.is_empty()
+
+  Duel { player, seed, game: Game(), memory: Memory(limit) }
+}
+
+pub fn Duel.is_computers_turn(self) -> Bool { @game.phase.mover() == @player.opponent() }
+
+pub fn Duel.computer_move(self) -> Move {
+  require @is_computers_turn()
+
+  computer.choose(@memory.held, @game.hour, @game.phase, @seed)
+}
+
+// The computer never acts on a memory that it has dropped. Given the same turn, seed and held
+// memories, it makes the same move, whatever else has happened and whatever the nest holds.
+pub proof fn acts_only_on_held_memories(a: Duel, b: Duel) {
+  require a.is_computers_turn() and b.is_computers_turn()
+  require a.game.hour == b.game.hour and a.game.phase == b.game.phase and a.seed == b.seed
+  require a.memory.held == b.memory.held
+
+  claim a.computer_move() == b.computer_move()
+}
+
+// Makes a move for whoever's turn it is. Returns none if there was nothing to see or hear.
+pub fn Duel.play(edit self, move: Move) -> Report? {
+  claim if fails { identical(self, old self) }
+  claim @player == old @player and @seed == old @seed and @memory.limit == old @memory.limit
+
+  // A dropped memory never comes back: all that can be new is what has just happened.
+  claim every event in @memory.held {
+    (old @memory.held).has(event)
+      or (@game.history.get(old @game.history.size) is some(latest)
+        and event == @player.opponent().perceive(latest))
+  }
+
+  // As the mother, the player is never told where a swap was. What the thief forgets might be one.
+  claim if succeeds and @player is :mother and result is some(report) {
+    report.event.action is not :swapped(_) and report.forgotten is none
+  }
+
+  event = try @game.play(move)
+  forgotten = @memory.witness(@player.opponent().perceive(event))
+  Report {
+    event: @player.perceive(event),
+    forgotten: if @player is :thief { forgotten } else { none },
+  }
+}
