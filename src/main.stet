@@ -5,6 +5,7 @@ import cli
 import io
 import ./commands
 import ./duel { Duel }
+import ./ending
 import ./game { Move, Role }
 import ./memory { Limit }
 import ./narration
@@ -70,7 +71,7 @@ fn play(options: Options) {
   Console.print(narration.opening(duel))
   loop {
     if duel.game.phase is :over(accusation) {
-      Console.print("The {duel.game.winner(accusation)} wins.")
+      Console.print(ending.tell(duel, accusation))
       return
     }
 

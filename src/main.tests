@@ -1,5 +1,6 @@
 // These tests run the real main on a simulated machine.
 import server/scenarios { CommandResult, becomes_true, run_command, start_command }
+import ./ring { Place }
 
 fn with_tool(scene: fn()) { scenarios.run(main, autostart: false, scene) }
 
@@ -55,5 +56,40 @@ test "a wrong option is refused" with scenarios {
       ran = run_command(arguments)
       expect ran.exit_code == 2 and ran.stdout == ""
     }
+  })
+}
+
+// Whatever the phase, one of these lines is a legal move, so enough of them finish any night.
+const some_legal_move = "1 2\n1\n1 2 3\npass\n"
+
+test "whatever is typed, the night can be played to its ending" (
+  role: Role,
+  limit: Limit,
+  seed: Int,
+  moves: List<List<Place>>,
+  noise: List<u8>,
+) with scenarios {
+  typed = moves.map(places => "{narration.numbers(places.first_items(3))}\n").join("")
+
+  // The x keeps each line of noise from being the command to quit.
+  input = concat([typed, noise.replace("\n", "x\n"), "x\n", some_legal_move.repeat(17)])
+  with_tool(() => {
+    lines =
+      transcript("{role} --memory {limit} --seed={seed}", input).lines().map(line => copy line)
+    expect lines.last() is some(last) and last.ends_with("(seed {seed})")
+    held = lines.count(line => line.starts_with("  HELD"))
+    forgotten = lines.count(line => line.starts_with("  forgot"))
+    expect 21 <= held + forgotten <= 24
+    expect held == min(limit, held + forgotten)
+  })
+}
+
+test "until dawn, the mother is told of swaps only by their clacks" (seed: u16) with scenarios {
+  with_tool(() => {
+    night = transcript("mother --seed {seed}", "1\n".repeat(7))
+    expect night.contains("Where are the stones?")
+    expect night.lines().filter(line => line.starts_with("Clack!"))
+      == ["Clack! A stone has been slipped into one of the places just shuffled."; 3]
+    expect not night.contains("forgets") and not night.contains("seed")
   })
 }
