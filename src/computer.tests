@@ -16,17 +16,17 @@ fn self_play(mother_limit: Limit, thief_limit: Limit, seed: Int) -> Role {
 }
 
 fn mother_wins_of_100(limit: Limit) -> Int {
-  List.filled_by(100, seed => self_play(limit, 8, seed)).count(winner => winner is :mother)
+  List.filled_by(100, seed => self_play(limit, 7, seed)).count(winner => winner is :mother)
 }
 
 test "the computer's moves are legal, however little it remembers" (seed: Int) {
-  limit: Limit = each(1, 2, 8, 24)
+  limit: Limit = each(1, 2, 7, 24)
   _ = self_play(limit, limit, seed)
 }
 
 test "her memory decides the duel" {
   expect mother_wins_of_100(2) < 20
-  expect 40 < mother_wins_of_100(8) < 75
+  expect 40 < mother_wins_of_100(7) < 75
   expect mother_wins_of_100(24) > 85
 }
 

@@ -13,7 +13,7 @@ import ./narration
 // A memory duel around a dinosaur's nest. ROLE is mother or thief.
 data Options {
   role: Role?,
-  memory: Limit = 8,  // the most memories that the computer can hold
+  memory: Limit = 7,  // the most memories that the computer can hold
   seed: Int?,         // repeat the computer's luck from an earlier duel
 }
 

@@ -16,7 +16,7 @@ test "it asks for a role, and answers each line as it arrives" with scenarios {
     expect becomes_true(1s, () => process.stdout() == "Will you be the mother or the thief?\n")
     process.type_text("egg\nthief\n")
     expect becomes_true(1s, () => process.stdout().contains("Your first shuffle?"))
-    expect process.stdout().contains("The mother holds at most 8 memories.")
+    expect process.stdout().contains("The mother holds at most 7 memories.")
     process.type_text("quit\n")
     expect process.wait_for_exit(1s) == 0
     expect process.stdout().ends_with("You slip away into the night.\n")

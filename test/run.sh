@@ -7,7 +7,7 @@ printf '%s\n' '1 4' '7 10' 'swap 4' '4 7' '9 12' '2 5' '8 11' 'swap 11' '11 2' '
   '3 6' '9 12' pass '12 3' '6 9' 'swap 9' '1 4' '7 10' > thief.in
 
 for role in mother thief; do
-  for memory in 1 8 9223372036854775807; do
+  for memory in 1 7 9223372036854775807; do
     "$PROGRAM" $role --memory $memory --seed 7 < $role.in > first
     "$PROGRAM" $role --memory $memory --seed 7 < $role.in > second
     grep -q ' wins' first
