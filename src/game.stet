@@ -96,10 +96,33 @@ fn Game.refusal(self, move: Move) -> Refusal? {
   }
 }
 
+spec fn is_true_to(action: Action, earlier: Nest, later: Nest) -> Bool {
+  match action {
+    :shuffled(shuffle) => every place: Place {
+      later.at(ring.destination(shuffle, place)) == earlier.at(place)
+    }
+    :swapped(taken) => taken.thing == earlier.at(taken.place) and every place: Place {
+      later.at(place) == if place == taken.place { Thing.stone } else { earlier.at(place) }
+    }
+    :clacked => false
+    :looked(sights) => later == earlier
+      and every sight in sights { sight.thing == later.at(sight.place) }
+  }
+}
+
 // Makes the move, and returns the event that it adds to the history, if there was anything to see.
 pub fn Game.play(edit self, move: Move) -> Event? {
   // A refused move costs nothing.
   claim if fails { identical(self, old self) }
+
+  // What's announced is just what happened to the nest.
+  claim if succeeds {
+    if result is some(event) {
+      is_true_to(event.action, old @nest, @nest)
+    } else {
+      @nest == old @nest
+    }
+  }
 
   if @refusal(move) is some(reason) { fail reason }
 
