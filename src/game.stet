@@ -1,5 +1,4 @@
 // The rules of one night, whoever is playing: whose turn it is, what they may do, and who wins.
-import arrays
 import ./nest { Nest, Thing }
 import ./ring { Place, Shuffle }
 
@@ -144,8 +143,8 @@ pub fn Game.play(edit self, move: Move) -> Event? {
     }
     :pass => @phase = :looking
     :look(center) => {
-      sights = arrays.map(uncovered(center), place => Sight { place, thing: @nest.at(place) })
-      event = @record(:looked(sights))
+      [left, middle, right] = uncovered(center)
+      event = @record(:looked([@sight(left), @sight(middle), @sight(right)]))
       @end_hour()
     }
     :point(accusation) => @phase = :over(accusation)
@@ -153,6 +152,8 @@ pub fn Game.play(edit self, move: Move) -> Event? {
 
   event
 }
+
+fn Game.sight(self, place: Place) -> Sight { Sight { place, thing: @nest.at(place) } }
 
 fn Game.record(edit self, action: Action) -> Event {
   event = Event { hour: @hour, action }

@@ -1,5 +1,4 @@
 // The real nest: what lies at each place, and which eggs the thief has carried off.
-import arrays
 import ./ring { Place, Ring, Shuffle }
 
 // She knows each of her eggs by its markings.
@@ -15,7 +14,9 @@ pub type Nest { pub readonly things: Ring<Thing>, pub readonly stolen: List<Egg>
 
 // Returns the nest as she laid it, with her eggs in order from place 1.
 pub fn Nest.new() -> Nest {
-  Nest { things: Ring { items: arrays.map(Egg.all, egg => Thing.egg(egg)) }, stolen: [] }
+  var items = [Thing.stone; ring.place_count]
+  for at, egg in Egg.all { items[at] = :egg(egg) }
+  Nest { things: Ring { items }, stolen: [] }
 }
 
 pub fn Nest.at(self, place: Place) -> Thing { @things.at(place) }

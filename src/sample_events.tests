@@ -1,5 +1,4 @@
 // Short ways for tests to write events.
-import arrays
 import ./game { Event, Hour, Sight }
 import ./nest { Thing }
 import ./ring { Place, Shuffle }
@@ -16,6 +15,10 @@ pub fn clacked(hour: Hour) -> Event { Event { hour, action: :clacked } }
 
 pub fn looked(hour: Hour, center: Place, things: [Thing; 3]) -> Event {
   places = game.uncovered(center)
-  sights: [Sight; 3] = arrays.filled_by(at => Sight { place: places[at], thing: things[at] })
+  sights = [
+    Sight { place: places[0], thing: things[0] },
+    Sight { place: places[1], thing: things[1] },
+    Sight { place: places[2], thing: things[2] },
+  ]
   Event { hour, action: :looked(sights) }
 }
