@@ -16,3 +16,16 @@
 5. A shuffle moves things just as it's announced, so a player who keeps track is always right.
 6. The mother isn't told where a swap was until the duel is over.
 7. A mistyped or refused move costs nothing.
+
+## Other rules
+- The ring is covered for the thief too. A thief that has lost track may swap a stone for a stone,
+  which uses up the swap and steals nothing.
+- The mother points at three different places even if there are fewer stones. Pointing at an egg
+  costs her nothing, and she wins if the thief never swapped.
+- The layout at dusk isn't one of the computer's memories. It knows only the eggs that it has seen.
+- Stones look alike, so a computer that has lost a shuffle may imagine one stone in two places.
+- A player who is the thief is told what the mother forgets, as she forgets it. A player who is the
+  mother learns what the thief forgot only at dawn.
+- Rotating an arc of two places is a trade.
+- `quit`, or the end of input, abandons the duel with no ending, and exits with 0. A wrong option
+  exits with 2, and input that can't be read with 1.
