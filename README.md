@@ -37,7 +37,8 @@ and wait for her to forget the move.
   the sight of a stone is kept over something from a later hour.
 - It never acts on a dropped memory, or on the real nest: its move depends only on the memories that
   it holds, the turn and the seed. Nothing enters its memory but what has just happened.
-- Each shuffle, swap and look is recorded just as it happened in the nest.
+- The game's account of each shuffle, swap and look is true to what happened in the nest. Passing
+  that account on to the players is only tested.
 - No move's report tells the mother where a swap was, and no memory of hers does.
 - A refused move changes nothing.
 
