@@ -16,6 +16,7 @@
 5. A shuffle moves things just as it's announced, so a player who keeps track is always right.
 6. The mother isn't told where a swap was until the duel is over.
 7. A mistyped or refused move costs nothing.
+8. A computer that has forgotten nothing is never wrong about the nest, in either role.
 
 ## Other rules
 - The ring is covered for the thief too. A thief that has lost track may swap a stone for a stone,
@@ -23,6 +24,8 @@
 - The mother points at three different places even if there are fewer stones. Pointing at an egg
   costs her nothing, and she wins if the thief never swapped.
 - The layout at dusk isn't one of the computer's memories. It knows only the eggs that it has seen.
+- When the computer mother finds a new stone, she stops suspecting the other places of its clack.
+  If it could have come with either of two clacks, she goes on suspecting the places of both.
 - Stones look alike, so a computer that has lost a shuffle may imagine one stone in two places.
 - A player who is the thief is told what the mother forgets, as she forgets it. A player who is the
   mother learns what the thief forgot only at dawn.

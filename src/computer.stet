@@ -54,7 +54,7 @@ fn curiosity(belief: Belief, now: Hour) -> Int {
 }
 
 fn doubt(belief: Belief) -> Int {
-  if belief.suspected is not none { 6 } else if belief.glimpse is none { 2 } else { 0 }
+  if belief.is_in_doubt() { 6 } else if belief.glimpse is none { 2 } else { 0 }
 }
 
 fn choose_accusation(memories: [Event], edit dice: Rng) -> Accusation {

@@ -1,3 +1,4 @@
+import random { Rng }
 import ./picture
 import ./ring { Shuffle }
 import ./sample_events { clacked, shuffled, swapped }
@@ -38,4 +39,36 @@ test "a thief that forgets nothing is never wrong about the nest" (seed: Int) {
 
   expect duel.memory.held == duel.game.history
   expect duel.game.nest.stolen.size <= 3
+}
+
+// A legal move that's made with no plan, as a player's may be.
+fn drawn_move(night: Game, edit dice: Rng) -> Move {
+  place = dice.between(1, ring.place_count)
+  match night.phase {
+    :first_shuffle | :second_shuffle => {
+      steps = [-3, -2, -1, 1, 2, 3][dice.below(6)]
+      :shuffle(Shuffle { from: place, to: ring.clockwise(place, steps) })
+    }
+    :swapping => {
+      covered = night.swappable_places()
+      if dice.below(4) == 0 { :pass } else { :swap(covered[dice.below(covered.size)]) }
+    }
+    :looking => :look(place)
+    :pointing | :over(_) => :point(game.uncovered(place))
+  }
+}
+
+test "a mother that forgets nothing is never wrong, and suspects each stone that she hasn't seen" {
+  for seed in 0..500 {
+    var duel = Duel(:thief, 24, seed), dice = random.new(seed)
+    while duel.game.phase is not :pointing { _ = duel.play(drawn_move(duel.game, edit dice)) }
+
+    imagined = picture.imagine(duel.memory.held)
+    for place in ring.places {
+      belief = imagined.at(place)
+      real = duel.game.nest.at(place)
+      if belief.is_in_doubt() { continue }
+      if belief.thing() is some(thing) { expect thing == real } else { expect real is :egg(_) }
+    }
+  }
 }

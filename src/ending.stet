@@ -32,17 +32,14 @@ fn nests(duel: Duel, imagined: Picture) -> Text {
   text + "\n          (A) egg    [#] stone    (?) suspected    ~~~ no memory"
 }
 
-// A stone that's remembered stays a stone, but an egg that may have been swapped is in doubt.
-fn is_in_doubt(belief: Belief) -> Bool { belief.suspected is not none and not belief.is_stone() }
-
 fn belief_cell(belief: Belief) -> Text {
-  if is_in_doubt(belief) { "(?)" } else { drawing.cell(belief.thing()) }
+  if belief.is_in_doubt() { "(?)" } else { drawing.cell(belief.thing()) }
 }
 
 type Recall = right | wrong(Thing) | suspected | blank
 
 fn recall(real: Thing, belief: Belief) -> Recall {
-  if is_in_doubt(belief) { return :suspected }
+  if belief.is_in_doubt() { return :suspected }
   remembered = belief.thing() else return :blank
   if remembered == real { :right } else { :wrong(remembered) }
 }

@@ -93,3 +93,12 @@ test "until dawn, the mother is told of swaps only by their clacks" (seed: u16) 
     expect not night.contains("forgets") and not night.contains("seed")
   })
 }
+
+test "a stone from an earlier hour doesn't make her sure of a stolen egg" with scenarios {
+  moves = "11 8,6 8,11,8 7,4 1,9 6,1 11,8,6 9,10 12,5 8,12 3,pass,4 1,10 9,3,5 4,2 12,"
+  with_tool(() => {
+    night = transcript("thief --memory 24 --seed 12", moves.replace(",", "\n"))
+    expect night.contains("The mother held 24 memories of 24 at dawn:")
+    expect night.contains(" 0 wrong, ")
+  })
+}

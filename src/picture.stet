@@ -8,8 +8,8 @@ import ./ring { Place, Ring }
 pub data Glimpse { thing: Thing, hour: Hour, is_secret: Bool = false }
 
 pub data Belief {
-  glimpse: Glimpse? = none,  // the latest sight of what's thought to lie here
-  suspected: Hour? = none,   // the latest hour since then in which it may have been swapped
+  glimpse: Glimpse? = none,    // the latest sight of what's thought to lie here
+  suspected: List<Hour> = [],  // each hour since then in which it may have been swapped
 }
 
 pub type Picture = Ring<Belief>
@@ -22,6 +22,9 @@ pub fn Belief.stone(self) -> Glimpse? {
   if @is_stone() { @glimpse } else { none }
 }
 
+// A stone that's remembered stays a stone, but an egg that may have been swapped is in doubt.
+pub fn Belief.is_in_doubt(self) -> Bool { not @suspected.is_empty() and not @is_stone() }
+
 // Replays the events. If a shuffle is missing from them, what it moved stays in its old place.
 pub fn imagine(events: [Event]) -> Picture {
   var picture: Picture = Ring { items: [Belief {}; ring.place_count] }
@@ -29,7 +32,7 @@ pub fn imagine(events: [Event]) -> Picture {
     match event.action {
       :shuffled(shuffle) => picture.shuffle(shuffle)
       :clacked => for place in game.shuffled_places(events, event.hour) {
-        picture.set(place, Belief { ..picture.at(place), suspected: event.hour })
+        picture.items[place - 1].suspected.push(event.hour)
       }
       :swapped(taken) => {
         see(edit picture, taken, event.hour)
@@ -52,12 +55,11 @@ fn see(edit picture: Picture, sight: Sight, hour: Hour) {
     }
   }
 
-  // A new stone explains its clack, which clears that hour's other suspects.
+  // A new stone explains its clack, which clears that hour's other suspects. If it could have come
+  // with either of two clacks, it explains neither.
   expected = picture.at(sight.place)
-  if sight.thing is :stone and not expected.is_stone() {
-    for edit belief in picture.items {
-      if belief.suspected == expected.suspected { belief.suspected = none }
-    }
+  if sight.thing is :stone and not expected.is_stone() and expected.suspected is [explained] {
+    for edit belief in picture.items { belief.suspected.retain(clack => clack != explained) }
   }
 
   picture.set(sight.place, Belief { glimpse: Glimpse { thing: sight.thing, hour } })

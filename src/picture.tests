@@ -13,7 +13,7 @@ test "a sight follows the shuffles that are remembered, and no others" {
 
 fn suspects(events: [Event]) -> List<Place> {
   picture = imagine(events)
-  ring.places.filter(place => picture.at(place).suspected is not none)
+  ring.places.filter(place => not picture.at(place).suspected.is_empty())
 }
 
 test "a clack casts suspicion on what was shuffled that hour, wherever it goes next" {
@@ -31,6 +31,24 @@ test "a look clears the eggs that it shows, and finding the stone clears the res
 test "a stone that she already knew of doesn't explain a new clack" {
   again = looked(3, 6, [:stone, :egg(:f), :egg(:g)])
   expect suspects([stone_at_2(), shuffled(3, 2, 5), clacked(3), again]) == [2, 3, 4]
+}
+
+// This leaves 2 and 3 suspected for hour 1, 4 and 5 for hour 3, and 6 for both.
+fn two_clacks() -> List<Event> {
+  [shuffled(1, 2, 4), clacked(1), shuffled(3, 4, 6), clacked(3)]
+}
+
+test "a stone that could have come with either of two clacks explains neither" {
+  expect suspects(two_clacks()) == [2, 3, 4, 5, 6]
+  expect suspects(two_clacks() + [looked(3, 7, [:stone, :egg(:g), :egg(:h)])]) == [2, 3, 4, 5]
+}
+
+test "a place stays suspected until each of its clacks is explained" {
+  first = looked(3, 1, [:egg(:l), :egg(:a), :stone])
+  second = looked(4, 3, [:stone, :egg(:d), :stone])
+  expect suspects(two_clacks() + [first]) == [4, 5, 6]
+  expect suspects(two_clacks() + [second]) == []
+  expect suspects(two_clacks() + [looked(3, 3, [:egg(:c), :egg(:d), :stone])]) == [6]
 }
 
 test "an egg is imagined in one place at most, but a stone may be counted twice" {
