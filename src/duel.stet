@@ -14,12 +14,19 @@ pub type Duel {
     every event in @memory.held { event.action is not :swapped(_) }
   }
 
+  // It forgets no more than it must, and nothing at all while there's room.
+  claim @memory.held.size == min(@memory.limit, @game.history.size)
+  claim if @game.history.size <= @memory.limit {
+    @memory.held == @game.history.map(event => @player.opponent().perceive(event))
+  }
+
 // What the player learns from a move: what happened, and what that pushed out of the computer's
 // memory.
 pub data Report { event: Event, forgotten: Event? }
 
 pub fn Duel.new(player: Role, limit: Limit, seed: Int) -> Duel {
   claim result.memory.limit == limit and result.memory.held.is_empty()
+  claim result.player == player and result.seed == seed and result.game == Game()
 
   Duel { player, seed, game: Game(), memory: Memory(limit) }
 }
@@ -46,6 +53,36 @@ pub proof fn acts_only_on_held_memories(a: Duel, b: Duel) {
 pub fn Duel.play(edit self, move: Move) -> Report? {
   claim if fails { identical(self, old self) }
   claim @player == old @player and @seed == old @seed and @memory.limit == old @memory.limit
+
+  // The move that was asked for is made, and both sides learn of it, each as its role perceives it.
+  claim if succeeds and result is some(report) {
+    @game.history.last() is some(event)
+      and @game.history == old @game.history + [event]
+      and game.carries_out(event.action, move)
+      and game.is_true_to(event.action, old @game.nest, @game.nest)
+      and report.event == @player.perceive(event)
+      and @memory.held.last() == @player.opponent().perceive(event)
+  }
+
+  // Only passing and pointing go unreported, and they leave no trace.
+  claim if succeeds and result is none {
+    move is :pass | :point(_)
+      and @memory == old @memory
+      and @game.nest == old @game.nest
+      and @game.history == old @game.history
+  }
+
+  // As the thief, the player is told of just the memory that she drops, if she drops one.
+  claim if succeeds and @player is :thief and result is some(report) {
+    spec kept = @memory.held[..@memory.held.size - 1]
+    if report.forgotten is some(dropped) {
+      any at, event in old @memory.held {
+        event == dropped and kept == (old @memory.held).without(at)
+      }
+    } else {
+      kept == old @memory.held
+    }
+  }
 
   // A dropped memory never comes back: all that can be new is what has just happened.
   claim every event in @memory.held {

@@ -29,6 +29,8 @@ pub type Game {
 }
 
 pub fn Role.opponent(self) -> Role {
+  claim result != self
+
   if self is :mother { :thief } else { :mother }
 }
 
@@ -36,6 +38,11 @@ pub fn Role.opponent(self) -> Role {
 // swap, and can't tell where it was.
 pub fn Role.perceive(self, event: Event) -> Event {
   claim if self is :mother { result.action is not :swapped(_) }
+  claim if self is :mother and event.action is :swapped(_) {
+    result == Event { hour: event.hour, action: :clacked }
+  } else {
+    result == event
+  }
 
   if self is :mother and event.action is :swapped(_) { return Event { ..event, action: :clacked } }
   event
@@ -95,7 +102,7 @@ fn Game.refusal(self, move: Move) -> Refusal? {
   }
 }
 
-spec fn is_true_to(action: Action, earlier: Nest, later: Nest) -> Bool {
+pub spec fn is_true_to(action: Action, earlier: Nest, later: Nest) -> Bool {
   match action {
     :shuffled(shuffle) => every place: Place {
       later.at(ring.destination(shuffle, place)) == earlier.at(place)
@@ -106,6 +113,18 @@ spec fn is_true_to(action: Action, earlier: Nest, later: Nest) -> Bool {
     :clacked => false
     :looked(sights) => later == earlier
       and every sight in sights { sight.thing == later.at(sight.place) }
+  }
+}
+
+// Whether the action is the very move that was asked for.
+pub spec fn carries_out(action: Action, move: Move) -> Bool {
+  match (move, action) {
+    (:shuffle(asked), :shuffled(made)) => made == asked
+    (:swap(place), :swapped(taken)) => taken.place == place
+    (:look(center), :looked([left, middle, right])) => middle.place == center
+      and left.place == (if center == 1 { 12 } else { center - 1 })
+      and right.place == (if center == 12 { 1 } else { center + 1 })
+    else => false
   }
 }
 
@@ -120,6 +139,17 @@ pub fn Game.play(edit self, move: Move) -> Event? {
       is_true_to(event.action, old @nest, @nest)
     } else {
       @nest == old @nest
+    }
+  }
+
+  // The move that's made is the one that was asked for, and the history gains just that.
+  claim if succeeds {
+    if result is some(event) {
+      carries_out(event.action, move)
+        and event.hour == old @hour
+        and @history == old @history + [event]
+    } else {
+      move is :pass | :point(_) and @history == old @history
     }
   }
 
