@@ -52,6 +52,8 @@ pub proof fn acts_only_on_held_memories(a: Duel, b: Duel) {
 // Makes a move for whoever's turn it is. Returns none if there was nothing to see or hear.
 pub fn Duel.play(edit self, move: Move) -> Report? {
   claim if fails { identical(self, old self) }
+  claim succeeds == (old @game).allows(move)
+  claim if succeeds { (old @game).leads_to(move, @game.hour, @game.phase) }
   claim @player == old @player and @seed == old @seed and @memory.limit == old @memory.limit
 
   // The move that was asked for is made, and both sides learn of it, each as its role perceives it.

@@ -49,6 +49,9 @@ pub fn Role.perceive(self, event: Event) -> Event {
 }
 
 pub fn Phase.mover(self) -> Role? {
+  claim (result == :mother) == (self is :looking | :pointing)
+  claim (result is none) == (self is :over(_))
+
   match self {
     :first_shuffle | :second_shuffle | :swapping => :thief
     :looking | :pointing => :mother
@@ -61,14 +64,35 @@ pub fn uncovered(center: Place) -> [Place; 3] {
   [ring.clockwise(center, -1), center, ring.clockwise(center, 1)]
 }
 
+// Whether one of these events is a shuffle in this hour that moved the thing at this place.
+pub spec fn was_shuffled(events: [Event], hour: Hour, place: Place) -> Bool {
+  any event in events {
+    event.hour == hour
+      and event.action is :shuffled(shuffle)
+      and ring.destination(shuffle, place) != place
+  }
+}
+
+spec fn has_swap(events: [Event], hour: Int) -> Bool {
+  any event in events { event.hour == hour and event.action is :swapped(_) }
+}
+
 // Lists the places that these events show to have been shuffled in this hour.
 pub fn shuffled_places(events: [Event], hour: Hour) -> List<Place> {
+  claim every place: Place { result.has(place) == was_shuffled(events, hour, place) }
+
+  prove every place: Place { ring.places[place - 1] == place }
   ring.places.filter(place => events.any(event => {
     event.hour == hour and event.action is :shuffled(shuffle) and shuffle.arc().has(place)
   }))
 }
 
-pub fn Game.new() -> Game { Game { nest: Nest() } }
+pub fn Game.new() -> Game {
+  claim result.hour == 1 and result.phase == :first_shuffle and result.history.is_empty()
+  claim result.nest == Nest()
+
+  Game { nest: Nest() }
+}
 
 // A swap needs a shuffle to cover it.
 pub fn Game.swappable_places(self) -> List<Place> { shuffled_places(@history, @hour) }
@@ -85,7 +109,36 @@ pub fn Game.unfound_stones(self, accusation: Accusation) -> List<Place> {
 }
 
 pub fn Game.winner(self, accusation: Accusation) -> Role {
+  // The thief wins just if there's a stone that she didn't point at.
+  claim (result is :thief)
+    == any place: Place { @nest.at(place) is :stone and not accusation.has(place) }
+
   if @unfound_stones(accusation).is_empty() { :mother } else { :thief }
+}
+
+// Whether the rules allow this move now.
+pub spec fn Game.allows(self, move: Move) -> Bool {
+  match move {
+    :shuffle(_) => @phase is :first_shuffle | :second_shuffle
+    :swap(place) => @phase is :swapping and was_shuffled(@history, @hour, place)
+    :pass => @phase is :swapping
+    :look(_) => @phase is :looking
+    :point([a, b, c]) => @phase is :pointing and a != b and b != c and a != c
+  }
+}
+
+// Whether this hour and phase are the turn that comes after the move.
+pub spec fn Game.leads_to(self, move: Move, hour: Hour, phase: Phase) -> Bool {
+  match move {
+    :shuffle(_) if @phase is :first_shuffle => hour == @hour and phase == :second_shuffle
+    :shuffle(_) if @hour == 7 or has_swap(@history, @hour - 1) =>
+      hour == @hour and phase == :looking
+    :shuffle(_) => hour == @hour and phase == :swapping
+    :swap(_) | :pass => hour == @hour and phase == :looking
+    :look(_) if @hour == 7 => hour == @hour and phase == :pointing
+    :look(_) => hour == @hour + 1 and phase == :first_shuffle
+    :point(accusation) => hour == @hour and phase == :over(accusation)
+  }
 }
 
 fn Game.refusal(self, move: Move) -> Refusal? {
@@ -132,6 +185,10 @@ pub spec fn carries_out(action: Action, move: Move) -> Bool {
 pub fn Game.play(edit self, move: Move) -> Event? {
   // A refused move costs nothing.
   claim if fails { identical(self, old self) }
+
+  // A move is made just if the rules allow it, and then the right turn comes next.
+  claim succeeds == (old self).allows(move)
+  claim if succeeds { (old self).leads_to(move, @hour, @phase) }
 
   // What's announced is just what happened to the nest.
   claim if succeeds {

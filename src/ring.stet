@@ -40,7 +40,14 @@ fn Shuffle.along(self, steps: Int) -> Place {
 }
 
 // Lists the arc's places in order, from `from` to `to`.
-pub fn Shuffle.arc(self) -> List<Place> { List.filled_by(@size(), steps => @along(steps)) }
+pub fn Shuffle.arc(self) -> List<Place> {
+  // The arc is announced to the player, so it has to be just what moves, and in the right order.
+  claim every place: Place { result.has(place) == (destination(self, place) != place) }
+  claim result.first() == @from and result.last() == @to and destination(self, @from) == @to
+  claim every at in 1..result.size { destination(self, result[at]) == result[at - 1] }
+
+  List.filled_by(@size(), steps => @along(steps))
+}
 
 // Where the thing at `place` ends up, as the rules put it to a player.
 pub spec fn destination(shuffle: Shuffle, place: Int) -> Int {
