@@ -27,6 +27,42 @@ pub type Game {
   pub readonly phase: Phase = :first_shuffle,
   pub readonly history: List<Event> = [],
 }
+  // A night never has more stones than she may point at.
+  claim @nest.stolen.size <= swap_count(@history) <= stone_count
+
+  // There's at most one swap in any two hours running, and none in the last.
+  claim every at, event in @history {
+    if event.action is :swapped(_) {
+      event.hour < hour_count and every earlier in @history[..at] {
+        earlier.action is not :swapped(_) or earlier.hour <= event.hour - 2
+      }
+    }
+  }
+
+  // A night has at most 24 events, so a memory of that many never forgets.
+  claim @history.size <= 24
+
+  // The rest says how far the night has come, which is why those hold.
+  claim every event in @history { event.hour <= @hour }
+  claim @history.size - swap_count(@history)
+    == 3 * (@hour - 1) + match @phase {
+      :first_shuffle => 0
+      :second_shuffle => 1
+      :swapping | :looking => 2
+      :pointing | :over(_) => 3
+    }
+  claim if @phase.mover() == :thief { not has_swap(@history, @hour) }
+  claim if @phase is :swapping { @hour < hour_count and not has_swap(@history, @hour - 1) }
+  claim 2 * swap_count(@history)
+    <= if has_swap(@history, @hour) {
+      @hour + 1
+    } else if has_swap(@history, @hour - 1) {
+      @hour
+    } else {
+      @hour - 1
+    }
+
+spec fn swap_count(events: [Event]) -> Int { events.count(event => event.action is :swapped(_)) }
 
 pub fn Role.opponent(self) -> Role {
   claim result != self
@@ -114,6 +150,28 @@ pub fn Game.winner(self, accusation: Accusation) -> Role {
     == any place: Place { @nest.at(place) is :stone and not accusation.has(place) }
 
   if @unfound_stones(accusation).is_empty() { :mother } else { :thief }
+}
+
+// However the thief plays, there's an accusation that's allowed at dawn, and wins.
+pub proof fn mother_can_always_win(game: Game) {
+  require game.phase is :pointing
+
+  claim any accusation: Accusation {
+    game.allows(:point(accusation)) and game.winner(accusation) == :mother
+  }
+
+  stones = game.nest.stone_places()
+  first = stones.get(0) else 1
+  second = other_than(first, first, stones.get(1) else 1)
+  third = other_than(first, second, stones.get(2) else 1)
+  prove game.allows(:point([first, second, third]))
+  prove game.winner([first, second, third]) == :mother
+}
+
+// The wanted place, or a spare one if that's taken.
+spec fn other_than(a: Place, b: Place, wanted: Place) -> Place {
+  if wanted != a and wanted != b { return wanted }
+  if a != 1 and b != 1 { 1 } else if a != 2 and b != 2 { 2 } else { 3 }
 }
 
 // Whether the rules allow this move now.
@@ -215,24 +273,34 @@ pub fn Game.play(edit self, move: Move) -> Event? {
   var event: Event? = none
   match move {
     :shuffle(shuffle) => {
-      @nest.shuffle(shuffle)
-      event = @record(:shuffled(shuffle))
-      if @phase is :first_shuffle {
-        @phase = :second_shuffle
+      next: Phase = if @phase is :first_shuffle {
+        :second_shuffle
+      } else if @may_swap() {
+        :swapping
       } else {
-        @phase = if @may_swap() { :swapping } else { :looking }
+        :looking
       }
+
+      @nest.shuffle(shuffle)
+      event = record(edit @history, @hour, :shuffled(shuffle))
+      @phase = next
     }
     :swap(place) => {
       thing = @nest.swap_for_stone(place)
-      event = @record(:swapped(Sight { place, thing }))
+      event = record(edit @history, @hour, :swapped(Sight { place, thing }))
       @phase = :looking
     }
     :pass => @phase = :looking
     :look(center) => {
       [left, middle, right] = uncovered(center)
-      event = @record(:looked([@sight(left), @sight(middle), @sight(right)]))
-      @end_hour()
+      sights = [@sight(left), @sight(middle), @sight(right)]
+      event = record(edit @history, @hour, :looked(sights))
+      if @hour == hour_count {
+        @phase = :pointing
+      } else {
+        @hour += 1
+        @phase = :first_shuffle
+      }
     }
     :point(accusation) => @phase = :over(accusation)
   }
@@ -242,17 +310,8 @@ pub fn Game.play(edit self, move: Move) -> Event? {
 
 fn Game.sight(self, place: Place) -> Sight { Sight { place, thing: @nest.at(place) } }
 
-fn Game.record(edit self, action: Action) -> Event {
-  event = Event { hour: @hour, action }
-  @history.push(event)
+fn record(edit history: List<Event>, hour: Hour, action: Action) -> Event {
+  event = Event { hour, action }
+  history.push(event)
   event
-}
-
-fn Game.end_hour(edit self) {
-  if @hour == hour_count {
-    @phase = :pointing
-  } else {
-    @hour += 1
-    @phase = :first_shuffle
-  }
 }

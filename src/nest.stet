@@ -12,8 +12,14 @@ pub type Nest { pub readonly things: Ring<Thing>, pub readonly stolen: List<Egg>
     @things.items.count(thing => thing == :egg(egg)) + @stolen.count(taken => taken == egg) == 1
   }
 
+  // There's a stone for each stolen egg.
+  claim @things.items.count(thing => thing is :stone) == @stolen.size
+
 // Returns the nest as she laid it, with her eggs in order from place 1.
 pub fn Nest.new() -> Nest {
+  claim result.stolen.is_empty()
+  claim every place: Place { result.at(place) == :egg(Egg.all[place - 1]) }
+
   var items = [Thing.stone; ring.place_count]
   for at, egg in Egg.all { items[at] = :egg(egg) }
   Nest { things: Ring { items }, stolen: [] }
@@ -21,7 +27,13 @@ pub fn Nest.new() -> Nest {
 
 pub fn Nest.at(self, place: Place) -> Thing { @things.at(place) }
 
-pub fn Nest.stone_places(self) -> List<Place> { ring.places.filter(place => @at(place) is :stone) }
+pub fn Nest.stone_places(self) -> List<Place> {
+  claim every place: Place { result.has(place) == (@at(place) is :stone) }
+  claim result.size == @stolen.size
+
+  prove every place: Place { ring.places[place - 1] == place }
+  ring.places.filter(place => @at(place) is :stone)
+}
 
 pub fn Nest.shuffle(edit self, shuffle: Shuffle) {
   claim every place: Place {
@@ -40,6 +52,8 @@ pub fn Nest.swap_for_stone(edit self, place: Place) -> Thing {
   claim every other: Place {
     @at(other) == if other == place { Thing.stone } else { (old self).at(other) }
   }
+
+  claim @stolen == if result is :egg(egg) { old @stolen + [egg] } else { old @stolen }
 
   taken = @at(place)
   if taken is :egg(egg) { @stolen.push(egg) }
