@@ -9,6 +9,18 @@ const ideas_per_shuffle = 4
 
 pub fn choose(memories: [Event], hour: Hour, phase: Phase, seed: Int) -> Move {
   require phase is not :over(_)
+  proved require if phase is :swapping {
+    any place: Place { game.was_shuffled(memories, hour, place) }
+  }
+
+  // The move is legal, as far as its memories go.
+  claim match result {
+    :shuffle(_) => phase is :first_shuffle | :second_shuffle
+    :swap(place) => phase is :swapping and game.was_shuffled(memories, hour, place)
+    :pass => phase is :swapping
+    :look(_) => phase is :looking
+    :point([a, b, c]) => phase is :pointing and a != b and b != c and a != c
+  }
 
   var dice = dice_for_turn(seed, hour, phase)
   match phase {
@@ -35,6 +47,8 @@ fn dice_for_turn(seed: Int, hour: Hour, phase: Phase) -> Rng {
 
 // Sorts by falling score, and leaves ties to chance.
 fn best_first<T: Copy>(choices: [T], edit dice: Rng, score: fn(T) -> Int) -> List<T> {
+  claim is_permutation(result, choices)
+
   var ranked = copy choices
   dice.shuffle(edit ranked)
   ranked.sort_by(choice => -score(choice))

@@ -14,6 +14,14 @@ pub type Duel {
     every event in @memory.held { event.action is not :swapped(_) }
   }
 
+  // It holds only what really happened, and always holds the latest event.
+  claim every held in @memory.held {
+    any event in @game.history { held == @player.opponent().perceive(event) }
+  }
+  claim if @game.history.last() is some(event) {
+    @memory.held.last() == @player.opponent().perceive(event)
+  }
+
   // It forgets no more than it must, and nothing at all while there's room.
   claim @memory.held.size == min(@memory.limit, @game.history.size)
   claim if @game.history.size <= @memory.limit {
@@ -35,6 +43,11 @@ pub fn Duel.is_computers_turn(self) -> Bool { @game.phase.mover() == @player.opp
 
 pub fn Duel.computer_move(self) -> Move {
   require @is_computers_turn()
+
+  // However little it remembers, its move is never refused.
+  claim @game.allows(result)
+  claim never panics
+  claim terminates
 
   computer.choose(@memory.held, @game.hour, @game.phase, @seed)
 }

@@ -53,6 +53,9 @@ pub type Game {
     }
   claim if @phase.mover() == :thief { not has_swap(@history, @hour) }
   claim if @phase is :swapping { @hour < hour_count and not has_swap(@history, @hour - 1) }
+  claim if @phase is :swapping {
+    @history.last() is some(event) and event.hour == @hour and event.action is :shuffled(_)
+  }
   claim 2 * swap_count(@history)
     <= if has_swap(@history, @hour) {
       @hour + 1

@@ -1,6 +1,8 @@
 // stones [mother|thief] [--memory N] [--seed N]
 //
 // Plays one duel on standard input and output, a whole line at a time.
+must not panic
+
 import cli
 import io
 import ./commands
@@ -9,6 +11,8 @@ import ./ending
 import ./game { Move, Role }
 import ./memory { Limit }
 import ./narration
+
+claim never uses Duel.play except [make_move]
 
 // A memory duel around a dinosaur's nest. ROLE is mother or thief.
 data Options {
@@ -37,12 +41,22 @@ fn ask_role(edit input: io.Reader) -> Role {
 }
 
 fn make_move(edit duel: Duel, move: Move) {
+  // Nothing but its own choice is ever played for the computer.
+  proved require if duel.is_computers_turn() { move == duel.computer_move() }
+
+  claim succeeds == (old duel.game).allows(move)
+  claim if fails { identical(duel, old duel) }
+
   if duel.play(move) is some(report) { Console.print(narration.tell(report, duel.player)) }
 }
 
 // Keeps asking until the player has made a legal move.
 fn take_turn(edit duel: Duel, edit input: io.Reader) {
+  require duel.game.phase.mover() == duel.player
+
   loop {
+    invariant duel.game.phase.mover() == duel.player
+
     line = ask(edit input, narration.prompt(duel.game))
     command = commands.parse(line, duel.game.phase) catch mistake {
       Console.print(mistake.message)
@@ -78,9 +92,7 @@ fn play(options: Options) {
     if duel.game.phase is :first_shuffle { Console.print(narration.hour_heading(duel.game.hour)) }
 
     if duel.is_computers_turn() {
-      make_move(edit duel, duel.computer_move()) catch _ {
-        panic("the computer's move was refused")
-      }
+      make_move(edit duel, duel.computer_move()) catch _ { never }
     } else {
       take_turn(edit duel, edit input)
     }

@@ -35,6 +35,8 @@ pub fn Shuffle.is_trade(self) -> Bool { @size() == 2 }
 
 // Returns the place that's this many steps along the arc.
 fn Shuffle.along(self, steps: Int) -> Place {
+  require 0 <= steps < longest_arc
+
   is_clockwise = steps_clockwise(@from, @to) < steps_clockwise(@to, @from)
   clockwise(@from, if is_clockwise { steps } else { -steps })
 }
