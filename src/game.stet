@@ -1,5 +1,6 @@
 // The rules of one night, whoever is playing: whose turn it is, what they may do, and who wins.
 import ./nest { Nest, Thing }
+import ./replay
 import ./ring { Place, Shuffle }
 
 pub const hour_count = 7
@@ -27,6 +28,10 @@ pub type Game {
   pub readonly phase: Phase = :first_shuffle,
   pub readonly history: List<Event> = [],
 }
+  // Replaying the history gives the nest, so whoever keeps track is always right.
+  claim every place: Place { @nest.at(place) == replay.lying_at(@history, place).thing() }
+  claim replay.is_possible(@history)
+
   // A night never has more stones than she may point at.
   claim @nest.stolen.size <= swap_count(@history) <= stone_count
 
@@ -112,7 +117,7 @@ pub spec fn was_shuffled(events: [Event], hour: Hour, place: Place) -> Bool {
   }
 }
 
-spec fn has_swap(events: [Event], hour: Int) -> Bool {
+pub spec fn has_swap(events: [Event], hour: Int) -> Bool {
   any event in events { event.hour == hour and event.action is :swapped(_) }
 }
 

@@ -66,6 +66,15 @@ pub spec fn destination(shuffle: Shuffle, place: Int) -> Int {
   }
 }
 
+// Where the thing that ends up at `place` came from.
+pub spec fn source(shuffle: Shuffle, place: Place) -> Place {
+  opaque
+
+  claim destination(shuffle, result) == place
+
+  destination(Shuffle { from: shuffle.to, to: shuffle.from }, place)
+}
+
 pub fn Ring.at<T: Copy>(self, place: Place) -> T { @items[place - 1] }
 
 pub fn Ring.set<T>(edit self, place: Place, take item: T) { @items[place - 1] = item }

@@ -1,0 +1,41 @@
+// What a night's history says about the nest, to someone who keeps perfect track. It's only for
+// claims, and shares no code with the nest or with the computer's picture of it.
+import ./game { Event, Hour }
+import ./nest { Egg, Thing }
+import ./ring { Place }
+
+// Stones look alike, but one can be told by the hour in which it was left.
+pub type Tracked = egg(Egg) | stone(Hour)
+
+pub spec fn Tracked.thing(self) -> Thing {
+  if self is :egg(egg) { :egg(egg) } else { :stone }
+}
+
+// What lies at the place after these events.
+pub spec fn lying_at(history: [Event], place: Place) -> Tracked {
+  latest = history.last() else return :egg(Egg.all[place - 1])
+  earlier = history[..history.size - 1]
+  match latest.action {
+    :shuffled(shuffle) => lying_at(earlier, ring.source(shuffle, place))
+    :swapped(taken) if taken.place == place => :stone(latest.hour)
+    else => lying_at(earlier, place)
+  }
+}
+
+// Whether the event could really come after the earlier ones.
+pub spec fn can_follow(earlier: [Event], event: Event) -> Bool {
+  match event.action {
+    :shuffled(_) => true
+    :swapped(taken) => taken.thing == lying_at(earlier, taken.place).thing()
+      and game.was_shuffled(earlier, event.hour, taken.place)
+      and not game.has_swap(earlier, event.hour)
+    :clacked => false
+    :looked(sights) => every sight in sights {
+      sight.thing == lying_at(earlier, sight.place).thing()
+    }
+  }
+}
+
+pub spec fn is_possible(history: [Event]) -> Bool {
+  every at, event in history { can_follow(history[..at], event) }
+}
