@@ -2,6 +2,8 @@
 import ./computer
 import ./game { Event, Game, Move, Role }
 import ./memory { Limit, Memory }
+import ./picture
+import ./ring { Place }
 
 pub type Duel {
   pub readonly player: Role,
@@ -60,6 +62,20 @@ pub proof fn acts_only_on_held_memories(a: Duel, b: Duel) {
   require a.memory.held == b.memory.held
 
   claim a.computer_move() == b.computer_move()
+}
+
+// A computer that has forgotten nothing is never wrong about the nest, and has remembered or
+// suspects every stone. With room for 24 memories, that's always so.
+pub proof fn is_never_wrong_unless_it_forgets(duel: Duel, place: Place) {
+  require duel.memory.held.size == duel.game.history.size or duel.memory.limit >= 24
+
+  claim if picture.imagine(duel.memory.held) returns imagined {
+    spec belief = imagined.at(place)
+    spec real = duel.game.nest.at(place)
+    belief.is_in_doubt() or belief.thing() == real or (belief.glimpse is none and real is :egg(_))
+  }
+
+  prove picture.is_whole_account(duel.memory.held, duel.game.history)
 }
 
 // Makes a move for whoever's turn it is. Returns none if there was nothing to see or hear.

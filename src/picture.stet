@@ -1,7 +1,8 @@
 // The nest as someone imagines it from the events that they remember. A picture is worked out
 // afresh for each decision, since one that was kept would carry traces of dropped memories.
-import ./game { Event, Hour, Sight }
+import ./game { Event, Hour, Role, Sight }
 import ./nest { Thing }
+import ./replay { Tracked }
 import ./ring { Place, Ring }
 
 // A glimpse is secret if it's of a stone that the thief has left, and the mother hasn't uncovered.
@@ -25,28 +26,103 @@ pub fn Belief.stone(self) -> Glimpse? {
 // A stone that's remembered stays a stone, but an egg that may have been swapped is in doubt.
 pub fn Belief.is_in_doubt(self) -> Bool { not @suspected.is_empty() and not @is_stone() }
 
+// A belief may be vague, but it fits if it isn't wrong: what's remembered is what's there, unless
+// that has since been swapped, in an hour for which the place is suspected.
+pub spec fn Belief.fits(self, real: Tracked) -> Bool {
+  match real {
+    :egg(egg) => @glimpse is none or @thing() == :egg(egg)
+    :stone(hour) => @is_stone() or @suspected.has(hour)
+  }
+}
+
+pub spec fn fits(picture: Picture, history: [Event]) -> Bool {
+  every place: Place { picture.at(place).fits(replay.lying_at(history, place)) }
+}
+
+spec fn is_memory_of(event: Event, real: Event) -> Bool {
+  event == real or event == Role.mother.perceive(real)
+}
+
+// Whether the events are all of a real night's history, as one side or the other perceived it.
+pub spec fn is_whole_account(events: [Event], history: [Event]) -> Bool {
+  replay.is_possible(history)
+    and events.size == history.size
+    and every at, event in events { is_memory_of(event, history[at]) }
+}
+
 // Replays the events. If a shuffle is missing from them, what it moved stays in its old place.
 pub fn imagine(events: [Event]) -> Picture {
+  // If nothing is missing, the picture isn't wrong about any place.
+  claim every history: List<Event> {
+    if is_whole_account(events, history) { fits(result, history) }
+  }
+
   var picture: Picture = Ring { items: [Belief {}; ring.place_count] }
-  for event in events {
-    match event.action {
-      :shuffled(shuffle) => picture.shuffle(shuffle)
-      :clacked => for place in game.shuffled_places(events, event.hour) {
-        picture.items[place - 1].suspected.push(event.hour)
-      }
-      :swapped(taken) => {
-        see(edit picture, taken, event.hour)
-        glimpse = Glimpse { thing: :stone, hour: event.hour, is_secret: true }
-        picture.set(taken.place, Belief { glimpse })
-      }
-      :looked(sights) => for sight in sights { see(edit picture, sight, event.hour) }
+  for at in 0..events.size {
+    invariant every history: List<Event> {
+      if is_whole_account(events, history) { fits(picture, history[..at]) }
     }
+
+    take_in(edit picture, events, at)
   }
 
   picture
 }
 
+fn take_in(edit picture: Picture, events: [Event], at: Int) {
+  require 0 <= at < events.size
+
+  claim every history: List<Event> {
+    if is_whole_account(events, history) and fits(old picture, history[..at]) {
+      fits(picture, history[..at + 1])
+    }
+  }
+
+  event = events[at]
+  match event.action {
+    :shuffled(shuffle) => picture.shuffle(shuffle)
+    :clacked => suspect(edit picture, game.shuffled_places(events, event.hour), event.hour)
+    :swapped(taken) => {
+      see(edit picture, taken, event.hour)
+      glimpse = Glimpse { thing: :stone, hour: event.hour, is_secret: true }
+      picture.set(taken.place, Belief { glimpse })
+    }
+    :looked(sights) => for sight in sights { see(edit picture, sight, event.hour) }
+  }
+}
+
+fn suspect(edit picture: Picture, places: [Place], hour: Hour) {
+  claim every place: Place {
+    picture.at(place).glimpse == (old picture).at(place).glimpse and every clack: Hour {
+      picture.at(place).suspected.has(clack)
+        == ((old picture).at(place).suspected.has(clack) or (clack == hour and places.has(place)))
+    }
+  }
+
+  for place in places { picture.items[place - 1].suspected.push(hour) }
+}
+
+fn clear(edit picture: Picture, hour: Hour) {
+  claim every place: Place {
+    picture.at(place).glimpse == (old picture).at(place).glimpse and every clack: Hour {
+      picture.at(place).suspected.has(clack)
+        == ((old picture).at(place).suspected.has(clack) and clack != hour)
+    }
+  }
+
+  for edit belief in picture.items { belief.suspected.retain(clack => clack != hour) }
+}
+
 fn see(edit picture: Picture, sight: Sight, hour: Hour) {
+  // Nothing wrong is ever concluded from a true sight.
+  claim every history: List<Event> {
+    if replay.is_possible(history)
+        and fits(old picture, history)
+        and sight.thing == replay.lying_at(history, sight.place).thing() {
+      fits(picture, history)
+    }
+  }
+
   // An egg that's seen here can't be anywhere else. Stones all look alike, so one may be imagined
   // in two places.
   if sight.thing is :egg(_) {
@@ -59,7 +135,17 @@ fn see(edit picture: Picture, sight: Sight, hour: Hour) {
   // with either of two clacks, it explains neither.
   expected = picture.at(sight.place)
   if sight.thing is :stone and not expected.is_stone() and expected.suspected is [explained] {
-    for edit belief in picture.items { belief.suspected.retain(clack => clack != explained) }
+    // That clack left this stone, so it left no other.
+    prove every history: List<Event>, place: Place {
+      if replay.is_possible(history)
+          and replay.lying_at(history, sight.place) == :stone(explained) {
+        place == sight.place or replay.lying_at(history, place) != :stone(explained)
+      }
+    } by {
+      replay.stones_differ(history, sight.place, place)
+    }
+
+    clear(edit picture, explained)
   }
 
   picture.set(sight.place, Belief { glimpse: Glimpse { thing: sight.thing, hour } })

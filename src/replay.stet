@@ -39,3 +39,22 @@ pub spec fn can_follow(earlier: [Event], event: Event) -> Bool {
 pub spec fn is_possible(history: [Event]) -> Bool {
   every at, event in history { can_follow(history[..at], event) }
 }
+
+// Each stone was left by a swap, and no two in the same hour.
+pub proof fn stones_differ(history: [Event], a: Place, b: Place) {
+  require is_possible(history)
+
+  claim if lying_at(history, a) is :stone(hour) {
+    game.has_swap(history, hour) and (a == b or lying_at(history, b) != :stone(hour))
+  }
+
+  if history.last() is some(latest) {
+    earlier = history[..history.size - 1]
+    if latest.action is :shuffled(shuffle) {
+      stones_differ(earlier, ring.source(shuffle, a), ring.source(shuffle, b))
+    } else {
+      stones_differ(earlier, a, b)
+      stones_differ(earlier, b, a)
+    }
+  }
+}

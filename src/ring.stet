@@ -80,6 +80,10 @@ pub fn Ring.at<T: Copy>(self, place: Place) -> T { @items[place - 1] }
 pub fn Ring.set<T>(edit self, place: Place, take item: T) { @items[place - 1] = item }
 
 pub fn Ring.shuffle<T>(edit self, shuffle: Shuffle) {
+  claim every place: Place {
+    identical(@items[destination(shuffle, place) - 1], (old @items)[place - 1])
+  }
+
   for steps in 1..shuffle.size() {
     @items.swap(shuffle.along(steps - 1) - 1, shuffle.along(steps) - 1)
   }
