@@ -75,6 +75,11 @@ pub proof fn is_never_wrong_unless_it_forgets(duel: Duel, place: Place) {
     belief.is_in_doubt() or belief.thing() == real or (belief.glimpse is none and real is :egg(_))
   }
 
+  // The thief is never in doubt, so it knows just where the stones are.
+  claim if duel.player is :mother and picture.imagine(duel.memory.held) returns imagined {
+    imagined.at(place).is_stone() == (duel.game.nest.at(place) is :stone)
+  }
+
   prove picture.is_whole_account(duel.memory.held, duel.game.history)
 }
 

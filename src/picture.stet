@@ -50,6 +50,10 @@ pub spec fn is_whole_account(events: [Event], history: [Event]) -> Bool {
     and every at, event in events { is_memory_of(event, history[at]) }
 }
 
+pub spec fn has_no_suspects(picture: Picture) -> Bool {
+  every belief in picture.items { belief.suspected.is_empty() }
+}
+
 // Replays the events. If a shuffle is missing from them, what it moved stays in its old place.
 pub fn imagine(events: [Event]) -> Picture {
   // If nothing is missing, the picture isn't wrong about any place.
@@ -57,11 +61,16 @@ pub fn imagine(events: [Event]) -> Picture {
     if is_whole_account(events, history) { fits(result, history) }
   }
 
+  // Only a clack casts suspicion.
+  claim if events.all(event => event.action is not :clacked) { has_no_suspects(result) }
+
   var picture: Picture = Ring { items: [Belief {}; ring.place_count] }
   for at in 0..events.size {
     invariant every history: List<Event> {
       if is_whole_account(events, history) { fits(picture, history[..at]) }
     }
+
+    invariant if events.all(event => event.action is not :clacked) { has_no_suspects(picture) }
 
     take_in(edit picture, events, at)
   }
@@ -76,6 +85,10 @@ fn take_in(edit picture: Picture, events: [Event], at: Int) {
     if is_whole_account(events, history) and fits(old picture, history[..at]) {
       fits(picture, history[..at + 1])
     }
+  }
+
+  claim if has_no_suspects(old picture) and events[at].action is not :clacked {
+    has_no_suspects(picture)
   }
 
   event = events[at]
@@ -122,6 +135,8 @@ fn see(edit picture: Picture, sight: Sight, hour: Hour) {
       fits(picture, history)
     }
   }
+
+  claim if has_no_suspects(old picture) { has_no_suspects(picture) }
 
   // An egg that's seen here can't be anywhere else. Stones all look alike, so one may be imagined
   // in two places.
