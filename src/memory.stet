@@ -13,6 +13,17 @@ pub type Memory { pub readonly limit: Limit, pub readonly held: List<Event> = []
 
 pub fn Memory.new(limit: Limit) -> Memory { Memory { limit } }
 
+// Whether the event was of leaving a stone or of seeing one. Hearing one doesn't count.
+spec fn is_sight_of_stone(event: Event) -> Bool {
+  event.action is :swapped(_)
+    or (event.action is :looked(sights) and any sight in sights { sight.thing == :stone })
+}
+
+// The hour from which an event fades.
+spec fn fades_from(event: Event) -> Int {
+  if is_sight_of_stone(event) { event.hour + 2 } else { event.hour }
+}
+
 fn shows_stone(event: Event) -> Bool {
   match event.action {
     :shuffled(_) | :clacked => false
@@ -41,7 +52,17 @@ pub fn Memory.witness(edit self, event: Event) -> Event? {
 
   // It favors what's recent: only the sight of a stone outlasts something from a later hour.
   claim if result is some(dropped) {
-    every other in old @held { other.hour >= dropped.hour or shows_stone(other) }
+    every other in old @held { other.hour >= dropped.hour or is_sight_of_stone(other) }
+  }
+
+  // A stone lingers for just two hours, and of those that are as faint, the oldest goes.
+  claim if result is some(dropped) {
+    any at, faintest in old @held {
+      faintest == dropped
+        and @held == (old @held).without(at) + [event]
+        and (every other in old @held { fades_from(other) >= fades_from(dropped) })
+        and every earlier in (old @held)[..at] { fades_from(earlier) > fades_from(dropped) }
+    }
   }
 
   var forgotten: Event? = none
