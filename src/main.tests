@@ -1,6 +1,7 @@
 // These tests run the real main on a simulated machine.
 import server/scenarios { CommandResult, becomes_true, run_command, start_command }
-import ./ring { Place }
+import ./careful_player
+import ./ring { Place, Shuffle }
 
 fn with_tool(scene: fn()) { scenarios.run(main, autostart: false, scene) }
 
@@ -100,5 +101,58 @@ test "a stone from an earlier hour doesn't make her sure of a stolen egg" with s
     night = transcript("thief --memory 24 --seed 12", moves.replace(",", "\n"))
     expect night.contains("The mother held 24 memories of 24 at dawn:")
     expect night.contains(" 0 wrong, ")
+  })
+}
+
+test "a mother who keeps track is always right, and is told nothing else" (
+  looks: [Place; 7],
+  pointed: Place,
+  limit: Limit,
+  seed: Int,
+) with scenarios {
+  typed = looks.map(place => "look {place}\n").join("")
+    + "point {narration.numbers(game.uncovered(pointed))}\n"
+  with_tool(() => {
+    night = transcript("mother --memory {limit} --seed={seed}", typed)
+    careful_player.expect_true_story(night, is_mother: true)
+  })
+}
+
+data ThiefsHour { first: Shuffle, second: Shuffle, wants_swap: Bool }
+
+// A swap or a pass that comes out of turn is refused, and the night goes on.
+fn ThiefsHour.typed(self) -> Text {
+  last = if @wants_swap { "swap {@first.to}" } else { "pass" }
+  "rotate {@first.from} {@first.to}\nrotate {@second.from} {@second.to}\n{last}\n"
+}
+
+test "a thief who keeps track is always right" (hours: [ThiefsHour; 7], limit: Limit, seed: Int)
+    with scenarios {
+  typed = hours.map(hour => hour.typed()).join("")
+  with_tool(() => {
+    night = transcript("thief --memory {limit} --seed={seed}", typed)
+    careful_player.expect_true_story(night, is_mother: false)
+  })
+}
+
+test "a thief may steal nothing, or steal back its own stone" with scenarios {
+  with_tool(() => {
+    idle = transcript("thief --seed 1", "1 2\n2 1\npass\n".repeat(7))
+    careful_player.expect_true_story(idle, is_mother: false)
+    expect idle.contains("Eggs stolen: none. Stones missed: none.\nThe mother wins.")
+
+    muddled = transcript("thief --seed 1", "1 2\n2 1\nswap 1\n".repeat(7))
+    careful_player.expect_true_story(muddled, is_mother: false)
+    expect muddled.count("stolen back") == 2 and muddled.contains("Eggs stolen: A. ")
+  })
+}
+
+test "leaving before dawn shows no ending" with scenarios {
+  with_tool(() => {
+    for typed in ["", "quit\nmother\n", "mother\n1\nquit\n2\n", "mother\n1\n"] {
+      night = transcript("--seed 1", typed)
+      expect night.ends_with("\nYou slip away into the night.\n") and not night.contains("Dawn")
+      expect night.count("You lift yourself") == typed.count("1\n")
+    }
   })
 }

@@ -14,3 +14,9 @@ for role in mother thief; do
     diff first second
   done
 done
+
+# Input that can't be read, as a folder can't, exits with 1.
+code=0
+"$PROGRAM" mother < . > /dev/null 2> complaint || code=$?
+test $code = 1
+grep -q '^stones: ' complaint
