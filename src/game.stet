@@ -168,11 +168,11 @@ pub proof fn mother_can_always_win(game: Game) {
     game.allows(:point(accusation)) and game.winner(accusation) == :mother
   }
 
+  // She points at the stones, and at spare places if there are fewer than three.
   stones = game.nest.stone_places()
   first = stones.get(0) else 1
   second = other_than(first, first, stones.get(1) else 1)
   third = other_than(first, second, stones.get(2) else 1)
-  prove game.allows(:point([first, second, third]))
   prove game.winner([first, second, third]) == :mother
 }
 

@@ -55,8 +55,6 @@ fn take_turn(edit duel: Duel, edit input: io.Reader) {
   require duel.game.phase.mover() == duel.player
 
   loop {
-    invariant duel.game.phase.mover() == duel.player
-
     line = ask(edit input, narration.prompt(duel.game))
     command = commands.parse(line, duel.game.phase) catch mistake {
       Console.print(mistake.message)

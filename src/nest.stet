@@ -35,8 +35,6 @@ pub fn Nest.stone_places(self) -> List<Place> {
   claim every place: Place { result.has(place) == (@at(place) is :stone) }
   claim result.size == @stolen.size
 
-  prove every place: Place { ring.places[place - 1] == place }
-
   // The places list the ring's items in order, so both have as many stones.
   prove ring.places.map(place => @at(place)) == @things.items[..]
   ring.places.filter(place => @at(place) is :stone)

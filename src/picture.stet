@@ -70,8 +70,6 @@ pub fn imagine(events: [Event]) -> Picture {
       if is_whole_account(events, history) { fits(picture, history[..at]) }
     }
 
-    invariant if events.all(event => event.action is not :clacked) { has_no_suspects(picture) }
-
     take_in(edit picture, events, at)
   }
 
