@@ -108,6 +108,13 @@ pub fn Duel.play(edit self, move: Move) -> Report? {
       and @game.history == old @game.history
   }
 
+  // In either role, the computer takes the event in just once, and drops at most one memory for it.
+  claim if succeeds and result is not none {
+    spec kept = @memory.held[..@memory.held.size - 1]
+    kept == old @memory.held
+      or any at in 0..(old @memory.held).size { kept == (old @memory.held).without(at) }
+  }
+
   // As the thief, the player is told of just the memory that she drops, if she drops one.
   claim if succeeds and @player is :thief and result is some(report) {
     spec kept = @memory.held[..@memory.held.size - 1]
