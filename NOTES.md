@@ -17,6 +17,8 @@
 6. The mother isn't told where a swap was until the duel is over.
 7. A mistyped or refused move costs nothing.
 8. A computer that has forgotten nothing is never wrong about the nest, in either role.
+9. A night never has more stones than the mother may point at.
+10. The computer's move is never refused.
 
 ## Other rules
 - The ring is covered for the thief too. A thief that has lost track may swap a stone for a stone,

@@ -31,19 +31,47 @@ and wait for her to forget the move.
 
 ## What's proved
 
+The nest and the rules:
+
 - The ring always has twelve places (its type allows no other size). Every egg is either in it or
   stolen, just once.
-- The computer never holds more memories than its limit. It drops one only when it's full, and only
-  the sight of a stone is kept over something from a later hour.
+- A move is accepted just if the rules above allow it, and then the right turn comes next. A refused
+  move changes nothing.
+- The move that's made is the one that was asked for, and a look is of the place named and its two
+  neighbors. The game's account of it is true, and replaying those accounts gives the real nest.
+- A night never has more than three stones, so the mother always has a winning way to point. The
+  thief wins just if she misses a stone.
+
+What each side learns:
+
+- Every shuffle, swap and look reaches both the computer's memory and the player's report, unchanged,
+  except that the mother gets only a clack for a swap. No report to her says where a swap was, and
+  no memory of hers does.
+- The report to a player who is the thief names just the memory that the mother has dropped.
+
+The computer:
+
+- It never holds more memories than its limit. It drops one only when it's full, and then the oldest,
+  counting the sight of a stone as two hours younger. With room for 24, it drops none.
 - It never acts on a dropped memory, or on the real nest: its move depends only on the memories that
   it holds, the turn and the seed. Nothing enters its memory but what has just happened.
-- The game's account of each shuffle, swap and look is true to what happened in the nest. Passing
-  that account on to the players is only tested.
-- No move's report tells the mother where a swap was, and no memory of hers does.
-- A refused move changes nothing.
+- If it has forgotten nothing, it's wrong about no place that it's sure of, and each stone is in a
+  place where it remembers or suspects one. As the thief, it then knows just where the stones are.
+- Its move is never refused, however little it remembers.
+
+Nothing that you type can make the program panic, as long as memory lasts and its output can be
+written. No rule is left to a check at run time.
 
 ## What's only tested
 
-The order of turns, when a swap is allowed, who wins, reading what you type, and all that's printed,
-including the ending. So is how the computer pictures the nest from its memories, and how well it
-plays. That its moves are legal is tested, and checked on every move.
+The proofs begin once a line has been read as a move, and end at the report that's to be printed. So
+these are only tested:
+
+- Reading the options and what you type, including which two places make a rotation or a trade, that
+  a mistyped line costs nothing, and the exit codes.
+- All that's printed, including the ending. In both roles, a test follows the printed lines as a
+  careful player would, and checks the sights, the real nest at dawn and the verdict against them.
+  It also checks that, from dusk to dawn, the mother is shown no other kind of line.
+- How much the computer works out, as when finding a stone clears its other suspects, and what it
+  imagines once it has forgotten something. A mother who doubted every place would pass the proof.
+- How well the computer plays, and that the same seed and moves give the same duel.
