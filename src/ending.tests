@@ -41,6 +41,13 @@ test "the real nest is drawn beside the remembered one" {
     """)
 }
 
+test "a stone that she remembers in the wrong place isn't said to be forgotten" {
+  told = tell(outwitted_mother(), [2, 3, 4])
+  expect told.contains("HELD    hour 5: the sight of egg L at 12, egg A at 1, a stone at 2\n")
+  expect told.lines().first_where(line => line.contains("Place 5"))
+    == "  Place 5 holds a stone, which wasn't known to be there."
+}
+
 test "just the held memories are marked" {
   lines = recollection(outwitted_mother()).lines().map(line => copy line)
   expect lines[0] == "The mother held 4 memories of 22 at dawn:"
