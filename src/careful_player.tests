@@ -2,16 +2,16 @@
 // rest. It uses none of the game's code.
 
 // The places in the order in which a clock face is read.
-const reading_order = [12, 11, 1, 10, 2, 9, 3, 8, 4, 7, 5, 6]
+pub const reading_order = [12, 11, 1, 10, 2, 9, 3, 8, 4, 7, 5, 6]
 
 // What lies at each place, as "egg A" or "a stone".
 type Tracker { things: List<Text> }
 
-fn numbers_in(line: Str) -> List<Int> {
+pub fn numbers_in(line: Str) -> List<Int> {
   line.words().filter_map(word => word.trim_chars(ascii_set(",.:")).to_int())
 }
 
-fn cells_in(line: Str) -> List<Text> {
+pub fn cells_in(line: Str) -> List<Text> {
   line.words().filter(word => word.size == 3 and "([~".has(word[0])).map(word => copy word)
 }
 

@@ -1,6 +1,7 @@
 // These tests run the real main on a simulated machine.
 import server/scenarios { CommandResult, becomes_true, run_command, start_command }
 import ./careful_player
+import ./careful_reader
 import ./ring { Place, Shuffle }
 
 fn with_tool(scene: fn()) { scenarios.run(main, autostart: false, scene) }
@@ -115,6 +116,7 @@ test "a mother who keeps track is always right, and is told nothing else" (
   with_tool(() => {
     night = transcript("mother --memory {limit} --seed={seed}", typed)
     careful_player.expect_true_story(night, is_mother: true)
+    careful_reader.expect_true_comparison(night, is_mother: true)
   })
 }
 
@@ -132,6 +134,7 @@ test "a thief who keeps track is always right" (hours: [ThiefsHour; 7], limit: L
   with_tool(() => {
     night = transcript("thief --memory {limit} --seed={seed}", typed)
     careful_player.expect_true_story(night, is_mother: false)
+    careful_reader.expect_true_comparison(night, is_mother: false)
   })
 }
 
