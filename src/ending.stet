@@ -57,8 +57,8 @@ fn comparison(real: Nest, imagined: Picture) -> Text {
       :wrong(remembered) => "but was remembered as {name(remembered)}"
       _ if thing is :egg(_) => continue
       :right => "just as remembered"
-      :suspected => "which was only suspected"
-      :blank => "of which there was no memory"
+      :suspected => "which was only suspected to be there"
+      :blank => "which wasn't known to be there"
     }
 
     text.add("\n  Place {place} holds {name(thing)}, {remark}.")

@@ -37,7 +37,7 @@ test "the real nest is drawn beside the remembered one" {
 
     Places remembered: 5 right, 1 wrong, 6 unsure.
       Place 2 holds egg D, but was remembered as a stone.
-      Place 5 holds a stone, of which there was no memory.
+      Place 5 holds a stone, which wasn't known to be there.
     """)
 }
 
@@ -83,7 +83,7 @@ test "a suspicion is neither right nor wrong" {
   expect comparison(real, imagined) == """
     Places remembered: 2 right, 0 wrong, 10 unsure.
       Place 2 holds a stone, just as remembered.
-      Place 4 holds a stone, which was only suspected.
+      Place 4 holds a stone, which was only suspected to be there.
     """
 }
 
@@ -104,7 +104,8 @@ test "an egg stays in doubt if the stone that she found may be from an earlier c
     _ = duel.play(move)
   }
 
-  expect tell(duel, [11, 3, 2]).contains("Place 6 holds a stone, which was only suspected.")
+  expect tell(duel, [11, 3, 2])
+    .contains("Place 6 holds a stone, which was only suspected to be there.")
 }
 
 test "the verdict names the loot, the missed stones and the winner" {
