@@ -31,8 +31,8 @@ fn Tracker.carry(edit self, from: [Int], to: [Int]) {
 }
 
 // Expects every line from dusk to dawn to be true, and to tell the player no more than their role
-// may know. Then expects the ending to show the nest that was tracked, and to name the right
-// winner.
+// may know. Then expects the ending to list just those events, to show the nest that was tracked,
+// and to name the right winner.
 pub fn expect_true_story(transcript: Str, is_mother: Bool) {
   (_, some(story)) = transcript.cut_text("she settles over her eggs.\n") else panic("no dusk")
   (night, some(ending)) = story.cut_text("== Dawn ==\n") else panic("no dawn")
@@ -42,36 +42,53 @@ pub fn expect_true_story(transcript: Str, is_mother: Bool) {
     ending.lines().filter(line => line.contains("the swap of")).map(line => numbers_in(line)[1])
   var nest = Tracker { things: "A B C D E F G H I J K L".words().map(letter => "egg {letter}") }
   var stolen = List<Text>(), drawn = List<Text>(), shuffle_count = 0, look_count = 0
+  var diary = List<Text>()
   for line in night.lines() {
     places = numbers_in(line)
+    hour = look_count + 1
     if line.starts_with(if is_mother { "The thief trades " } else { "You trade " }) {
       nest.carry(places, places.reversed())
+      diary.push("{hour}: the trade of {places[0]} and {places[1]}")
       shuffle_count += 1
     } else if line.starts_with(if is_mother { "The thief rotates " } else { "You rotate " }) {
       half = places.size / 2 + 1
       nest.carry([places[0]] + places[2..half], [places[1]] + places[half..])
+      diary.push("{hour}: the rotation from {places[0]} to {places[1]}")
       shuffle_count += 1
     } else if line.starts_with("Clack!") {
       place = swaps.remove(0)
       expect line == clack(nest.at(place), place, is_mother)
+      diary.push("{hour}: the swap of {nest.at(place)} at {place} for a stone")
       if nest.at(place).strip_prefix("egg ") is some(letter) { stolen.push(letter) }
       nest.things[place - 1] = "a stone"
     } else if line.starts_with(if is_mother { "You lift " } else { "She lifts " }) {
-      expect line.ends_with(" {places.map(place => "{nest.at(place)} at {place}").join(", ")}.")
+      sights = places.map(place => "{nest.at(place)} at {place}").join(", ")
+      expect line.ends_with(" {sights}.")
+      diary.push("{hour}: the sight of {sights}")
       expect places.size == 3 and drawn == nest.face(places)
       drawn.clear()
       look_count += 1
     } else if line.starts_with("   ") {
       drawn.append(cells_in(line))
     } else if is_mother {
-      expect line.starts_with("== Hour {look_count + 1} of 7 == ")
+      expect line.starts_with("== Hour {hour} of 7 == ")
         or line is "" | "Where do you lift yourself? (look N)"
           | "The sun is rising. Where are the stones? (point A B C)"
     }
   }
 
   expect swaps.is_empty() and drawn.is_empty() and shuffle_count == 14 and look_count == 7
+  expect listed_events(ending) == diary
   expect_true_ending(ending, nest, stolen)
+}
+
+fn listed_events(ending: Str) -> List<Text> {
+  var events = List<Text>()
+  for line in ending.lines() {
+    if line.cut_text(" hour ").1 is some(event) { events.push(event.trim_suffix(" (only heard)")) }
+  }
+
+  events
 }
 
 fn clack(taken: Str, place: Int, is_mother: Bool) -> Text {

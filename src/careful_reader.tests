@@ -112,3 +112,18 @@ pub fn expect_true_comparison(transcript: Str, is_mother: Bool) {
   expect comparison[0] == counts
   expect comparison[1..] == remarks
 }
+
+// The thief is told of each memory as she drops it, so those have to be the ones that she lacks at
+// dawn.
+pub fn expect_true_forgetting(transcript: Str) {
+  var told = List<Text>(), lost = List<Text>()
+  for line in transcript.lines() {
+    if line.starts_with("  (She forgets ") { told.push(line) }
+    if line.starts_with("  forgot ") and line.cut_text(": ").1 is some(summary) {
+      memory = if summary.ends_with("(only heard)") { "the clack of a stone" } else { summary }
+      lost.push("  (She forgets {memory}, hour {numbers_in(line)[0]}.)")
+    }
+  }
+
+  expect told.sorted() == lost.sorted()
+}

@@ -78,6 +78,7 @@ test "whatever is typed, the night can be played to its ending" (
   with_tool(() => {
     lines =
       transcript("{role} --memory {limit} --seed={seed}", input).lines().map(line => copy line)
+    expect lines.any(line => line.contains(" holds at most {limit.with_commas()} memor"))
     expect lines.last() is some(last) and last.ends_with("(seed {seed})")
     held = lines.count(line => line.starts_with("  HELD"))
     forgotten = lines.count(line => line.starts_with("  forgot"))
@@ -135,6 +136,7 @@ test "a thief who keeps track is always right" (hours: [ThiefsHour; 7], limit: L
     night = transcript("thief --memory {limit} --seed={seed}", typed)
     careful_player.expect_true_story(night, is_mother: false)
     careful_reader.expect_true_comparison(night, is_mother: false)
+    careful_reader.expect_true_forgetting(night)
   })
 }
 
