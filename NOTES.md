@@ -7,6 +7,8 @@
   look or a swap. So it can keep the sight of a stone and lose the shuffle that moved it.
 - It doesn't say what the mother sees of the thief. Here she feels every shuffle, and hears a swap
   without learning where it was.
+- Should the sight of a stone linger one hour longer than others, as it does here, or two? With seven
+  memories, the mother wins 54% of self-played nights with one, and 46% with two.
 
 ## Rules that must always hold
 1. The ring always has twelve places.

@@ -26,7 +26,7 @@ At dawn she names three places, as in `point 2 5 9`. If she misses any stone, th
 numbers alone will do for any move, and there are also `help` and `quit`. Scrolling back is cheating.
 
 Each shuffle, swap or look takes one of the computer's memories. When it's full, the oldest goes,
-though the sight of a stone lingers two hours longer. So a thief can move a stone that she has seen,
+though the sight of a stone lingers one hour longer. So a thief can move a stone that she has seen,
 and wait for her to forget the move.
 
 ## What's proved
@@ -52,7 +52,8 @@ What each side learns:
 The computer:
 
 - It never holds more memories than its limit. It drops one only when it's full, and then the oldest,
-  counting the sight of a stone as two hours younger. With room for 24, it drops none.
+  except that seeing or leaving a stone outlasts whatever else it holds from that hour and the next.
+  With room for 24, it drops none.
 - It never acts on a dropped memory, or on the real nest: its move depends only on the memories that
   it holds, the turn and the seed. Nothing enters its memory but what has just happened.
 - If it has forgotten nothing, it's wrong about no place that it's sure of, and each stone is in a

@@ -16,7 +16,8 @@ pub type Duel {
     every event in @memory.held { event.action is not :swapped(_) }
   }
 
-  // It holds only what really happened, and always holds the latest event.
+  // It holds only what really happened, in order, and always holds the latest event.
+  claim memory.is_in_order(@memory.held)
   claim every held in @memory.held {
     any event in @game.history { held == @player.opponent().perceive(event) }
   }

@@ -1,7 +1,8 @@
 // All that the computer knows. An event that's dropped from here leaves nothing behind.
 import ./game { Event }
 
-// A stone is a shock, so the sight of one fades as if it had come this much later.
+// A stone is a shock, so the sight of one counts as the first event of a later hour. A look ends
+// its own hour, so with 2 here it lingers through just one more.
 const extra_hours_for_stones = 2
 
 pub type Limit = Int where it >= 1
@@ -22,6 +23,12 @@ spec fn is_sight_of_stone(event: Event) -> Bool {
 // The hour from which an event fades.
 spec fn fades_from(event: Event) -> Int {
   if is_sight_of_stone(event) { event.hour + 2 } else { event.hour }
+}
+
+pub spec fn is_in_order(events: [Event]) -> Bool {
+  every at, event in events {
+    every earlier in events[..at] { earlier.hour <= event.hour }
+  }
 }
 
 fn shows_stone(event: Event) -> Bool {
@@ -55,7 +62,18 @@ pub fn Memory.witness(edit self, event: Event) -> Event? {
     every other in old @held { other.hour >= dropped.hour or is_sight_of_stone(other) }
   }
 
-  // A stone lingers for just two hours, and of those that are as faint, the oldest goes.
+  // As a player sees it, the sight of a stone outlasts whatever else is held from the next hour,
+  // and nothing from the hour after that.
+  claim if result is some(dropped) and is_in_order(old @held) {
+    every other in old @held {
+      other.hour >= dropped.hour - 1
+        and (is_sight_of_stone(other)
+          or not is_sight_of_stone(dropped)
+          or other.hour > dropped.hour + 1)
+    }
+  }
+
+  // The faintest goes, and of those that are as faint, the oldest.
   claim if result is some(dropped) {
     any at, faintest in old @held {
       faintest == dropped
