@@ -54,6 +54,50 @@ pub spec fn has_no_suspects(picture: Picture) -> Bool {
   every belief in picture.items { belief.suspected.is_empty() }
 }
 
+// What the event shows to be lying at the place, once it's over.
+spec fn shown_at(event: Event, place: Place) -> Thing? {
+  match event.action {
+    :swapped(taken) if taken.place == place => Thing.stone
+    :looked(sights) => sights.last_where(sight => sight.place == place)?.thing
+    else => none
+  }
+}
+
+// Follows a place back through the first `count` events, to the latest sight of what lies there.
+spec fn last_seen(events: [Event], count: Int, place: Place) -> Thing? {
+  if count <= 0 { return none }
+  latest = try events.get(count - 1)
+  if latest.action is :shuffled(shuffle) {
+    return last_seen(events, count - 1, ring.source(shuffle, place))
+  }
+
+  shown_at(latest, place) else last_seen(events, count - 1, place)
+}
+
+// Whether, since that sight, it was among the things shuffled in the hour of a clack.
+spec fn was_at_risk(events: [Event], count: Int, place: Place) -> Bool {
+  if count <= 0 { return false }
+  latest = events.get(count - 1) else return false
+  match latest.action {
+    :shuffled(shuffle) => was_at_risk(events, count - 1, ring.source(shuffle, place))
+    :clacked if game.was_shuffled(events, latest.hour, place) => true
+    else => shown_at(latest, place) is none and was_at_risk(events, count - 1, place)
+  }
+}
+
+// Whether the picture has just the stones that the first `count` events show, and no egg or
+// suspicion that they give no ground for.
+spec fn is_grounded(picture: Picture, events: [Event], count: Int) -> Bool {
+  every place: Place {
+    spec belief = picture.at(place)
+    spec seen = last_seen(events, count, place)
+    (belief.thing() == seen or (belief.glimpse is none and seen is some(:egg(_))))
+      and every clack: Hour {
+        not belief.suspected.has(clack) or was_at_risk(events, count, place)
+      }
+  }
+}
+
 // Replays the events. If a shuffle is missing from them, what it moved stays in its old place.
 pub fn imagine(events: [Event]) -> Picture {
   // If nothing is missing, the picture isn't wrong about any place.
@@ -61,11 +105,15 @@ pub fn imagine(events: [Event]) -> Picture {
     if is_whole_account(events, history) { fits(result, history) }
   }
 
+  // Whatever is missing, nothing is made up, and no stone that's remembered is left out.
+  claim is_grounded(result, events, events.size)
+
   // Only a clack casts suspicion.
   claim if events.all(event => event.action is not :clacked) { has_no_suspects(result) }
 
   var picture: Picture = Ring { items: [Belief {}; ring.place_count] }
   for at in 0..events.size {
+    invariant is_grounded(picture, events, at)
     invariant every history: List<Event> {
       if is_whole_account(events, history) { fits(picture, history[..at]) }
     }
@@ -85,6 +133,7 @@ fn take_in(edit picture: Picture, events: [Event], at: Int) {
     }
   }
 
+  claim if is_grounded(old picture, events, at) { is_grounded(picture, events, at + 1) }
   claim if has_no_suspects(old picture) and events[at].action is not :clacked {
     has_no_suspects(picture)
   }
@@ -131,6 +180,23 @@ fn see(edit picture: Picture, sight: Sight, hour: Hour) {
         and fits(old picture, history)
         and sight.thing == replay.lying_at(history, sight.place).thing() {
       fits(picture, history)
+    }
+  }
+
+  // The sight is believed, and other places can only lose that egg or a suspicion.
+  claim every place: Place {
+    spec now = picture.at(place)
+    spec earlier = (old picture).at(place)
+    if place == sight.place {
+      now.thing() == sight.thing and now.suspected.is_empty()
+    } else {
+      now.glimpse
+          == (if sight.thing is :egg(_) and earlier.thing() == sight.thing {
+            none
+          } else {
+            earlier.glimpse
+          })
+        and every clack: Hour { not now.suspected.has(clack) or earlier.suspected.has(clack) }
     }
   }
 
