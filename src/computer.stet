@@ -2,10 +2,27 @@
 // it has no way to see the real nest or anything that it has dropped.
 import random { Rng }
 import ./game { Accusation, Event, Hour, Move, Phase }
-import ./picture { Belief }
+import ./picture { Belief, Picture }
 import ./ring { Place, Shuffle }
 
 const ideas_per_shuffle = 4
+
+// Whether she'd be wrong to pass over the first place for the second. A stone that she remembers
+// comes before anything but a stone seen as lately, and a doubt before a place that she trusts.
+spec fn comes_before(first: Belief, second: Belief) -> Bool {
+  if first.stone() is some(glimpse) {
+    not (second.stone() is some(other) and other.hour >= glimpse.hour)
+  } else {
+    first.is_in_doubt() and not second.is_in_doubt() and not second.is_stone()
+  }
+}
+
+pub spec fn follows_picture(accusation: Accusation, imagined: Picture) -> Bool {
+  every place: Place {
+    accusation.has(place)
+      or every pointed in accusation { not comes_before(imagined.at(place), imagined.at(pointed)) }
+  }
+}
 
 pub fn choose(memories: [Event], hour: Hour, phase: Phase, seed: Int) -> Move {
   require phase is not :over(_)
@@ -20,6 +37,11 @@ pub fn choose(memories: [Event], hour: Hour, phase: Phase, seed: Int) -> Move {
     :pass => phase is :swapping
     :look(_) => phase is :looking
     :point([a, b, c]) => phase is :pointing and a != b and b != c and a != c
+  }
+
+  // At dawn she makes use of what she remembers.
+  claim if result is :point(accusation) and picture.imagine(memories) returns imagined {
+    follows_picture(accusation, imagined)
   }
 
   var dice = dice_for_turn(seed, hour, phase)
@@ -48,6 +70,9 @@ fn dice_for_turn(seed: Int, hour: Hour, phase: Phase) -> Rng {
 // Sorts by falling score, and leaves ties to chance.
 fn best_first<T: Copy>(choices: [T], edit dice: Rng, score: fn(T) -> Int) -> List<T> {
   claim is_permutation(result, choices)
+  claim every at, choice in result {
+    every earlier in result[..at] { score(earlier) >= score(choice) }
+  }
 
   var ranked = copy choices
   dice.shuffle(edit ranked)
@@ -72,8 +97,11 @@ fn doubt(belief: Belief) -> Int {
 }
 
 fn choose_accusation(memories: [Event], edit dice: Rng) -> Accusation {
+  claim if picture.imagine(memories) returns recalled { follows_picture(result, recalled) }
+
   imagined = picture.imagine(memories)
   suspects = best_first(ring.places, edit dice, place => suspicion(imagined.at(place)))
+  prove every place: Place { suspects.has(place) } by { prove ring.places[place - 1] == place }
   [suspects[0], suspects[1], suspects[2]]
 }
 

@@ -52,6 +52,11 @@ pub fn Duel.computer_move(self) -> Move {
   claim never panics
   claim terminates
 
+  // She points by all that she holds.
+  claim if result is :point(accusation) and picture.imagine(@memory.held) returns imagined {
+    computer.follows_picture(accusation, imagined)
+  }
+
   computer.choose(@memory.held, @game.hour, @game.phase, @seed)
 }
 
