@@ -16,6 +16,23 @@ test "bare numbers mean what the phase calls for" {
   expect parse("4 5 6", :pointing) == :move(:point([4, 5, 6]))
 }
 
+test "just neighbors can be traded, and just arcs of up to four places rotated" {
+  from: Place = each(1..=12)
+  to: Place = each(1..=12)
+  apart = (to - from).abs()
+  if apart is 1 | 11 {
+    expect parse("trade {from} {to}", :first_shuffle) == :move(:shuffle(Shuffle { from, to }))
+  } else {
+    expect parse("trade {from} {to}", :first_shuffle) fails :bad_trade
+  }
+
+  if apart is 1..=3 | 9..=11 {
+    expect parse("rotate {from} {to}", :first_shuffle) == :move(:shuffle(Shuffle { from, to }))
+  } else {
+    expect parse("rotate {from} {to}", :first_shuffle) fails :bad_rotate
+  }
+}
+
 test "a place has to be on the ring" {
   place = each("0", "13", "-1", "five", "99999999999999999999")
   expect parse("look {place}", :looking) fails :bad_place
