@@ -48,3 +48,15 @@ test "the thief may steal a stone that it has forgotten" {
   swaps = List.filled_by(20, seed => choose([shuffled(4, 4, 5)], 4, :swapping, seed))
   expect swaps.has(:swap(4)) and swaps.has(:swap(5))
 }
+
+// In how many nights of 100 the thief's next shuffle moves what lies at 4.
+fn moves_from_4(memories: [Event]) -> Int {
+  moves = List.filled_by(100, seed => choose(memories, 2, :first_shuffle, seed))
+  moves.count(move => move is :shuffle(shuffle) and shuffle.arc().has(4))
+}
+
+test "the thief leaves a secret stone alone, and moves one that she has seen" {
+  swap = swapped(1, 4, :egg(:d))
+  expect moves_from_4([swap]) < 5
+  expect moves_from_4([swap, looked(1, 4, [:egg(:c), :stone, :egg(:e)])]) > 40
+}
