@@ -9,6 +9,11 @@
   without learning where it was.
 - Should the sight of a stone linger one hour longer than others, as it does here, or two? With seven
   memories, the mother wins 54% of self-played nights with one, and 46% with two.
+- Should the computer reason harder? Here it doesn't count the stones, so it may imagine more than
+  three, or suspect places after finding all three. It also weighs all its suspects alike, so even
+  with 24 memories she may point twice for one clack and not at all for another.
+- Should a typed line have a longest length? Here it has none, and a huge one can take 25 times its
+  size in memory.
 
 ## Rules that must always hold
 1. The ring always has twelve places.
@@ -21,6 +26,7 @@
 8. A computer that has forgotten nothing is never wrong about the nest, in either role.
 9. A night never has more stones than the mother may point at.
 10. The computer's move is never refused.
+11. All that the ending says was remembered follows from the memories that it marks as held.
 
 ## Other rules
 - The ring is covered for the thief too. A thief that has lost track may swap a stone for a stone,
@@ -35,4 +41,6 @@
   mother learns what the thief forgot only at dawn.
 - Rotating an arc of two places is a trade.
 - `quit`, or the end of input, abandons the duel with no ending, and exits with 0. A wrong option
-  exits with 2, and input that can't be read with 1.
+  exits with 2, and input that can't be read with 1. Output that can't be written exits with 101 once
+  the duel is over or left, or at once with 141 if it's a closed pipe.
+- At the question of roles, anything but a role or `quit` just brings the question again, even `help`.

@@ -58,6 +58,11 @@ The computer:
   it holds, the turn and the seed. Nothing enters its memory but what has just happened.
 - If it has forgotten nothing, it's wrong about no place that it's sure of, and each stone is in a
   place where it remembers or suspects one. As the thief, it then knows just where the stones are.
+- Whatever it has forgotten, it imagines stones just where the sights and shuffles that it holds put
+  them, and an egg only where they put that egg. It suspects only what it remembers being shuffled
+  in the hour of a clack, and doesn't remember seeing since.
+- At dawn she points first at the stones that she imagines, the most lately seen leading, and then at
+  the places that she suspects.
 - Its move is never refused, however little it remembers.
 
 Nothing that you type can make the program panic, as long as memory lasts and its output can be
@@ -72,7 +77,9 @@ these are only tested:
   a mistyped line costs nothing, and the exit codes.
 - All that's printed, including the ending. In both roles, a test follows the printed lines as a
   careful player would, and checks the sights, the real nest at dawn and the verdict against them.
-  It also checks that, from dusk to dawn, the mother is shown no other kind of line.
-- How much the computer works out, as when finding a stone clears its other suspects, and what it
-  imagines once it has forgotten something. A mother who doubted every place would pass the proof.
-- How well the computer plays, and that the same seed and moves give the same duel.
+  It also checks that, from dusk to dawn, the mother is shown no other kind of line, and that the
+  remembered nest and the remarks on it follow from the memories that are marked as held.
+- What the computer rules out: that finding a stone clears its other suspects, and that it gives up
+  on an egg's place just when it sees the egg elsewhere.
+- Where the computer looks, shuffles and swaps, how well it plays, and that the same seed and moves
+  give the same duel.
