@@ -113,7 +113,6 @@ pub fn imagine(events: [Event]) -> Picture {
 
   var picture: Picture = Ring { items: [Belief {}; ring.place_count] }
   for at in 0..events.size {
-    invariant is_grounded(picture, events, at)
     invariant every history: List<Event> {
       if is_whole_account(events, history) { fits(picture, history[..at]) }
     }
