@@ -1,32 +1,23 @@
 # Notes
 
 ## Open questions
-- The brief doesn't say how a duel is won, or how long it lasts. Here it's one night of seven hours
-  on a ring of twelve places, and the thief wins if any of its three stones goes unfound.
-- It doesn't say what one memory is. Here it's one thing that the computer witnessed: a shuffle, a
-  look or a swap. So it can keep the sight of a stone and lose the shuffle that moved it.
-- It doesn't say what the mother sees of the thief. Here she feels every shuffle, and hears a swap
-  without learning where it was.
-- Should the sight of a stone linger one hour longer than others, as it does here, or two? With seven
-  memories, the mother wins 54% of self-played nights with one, and 46% with two.
-- Should the computer reason harder? Here it doesn't count the stones, so it may imagine more than
-  three, or suspect places after finding all three. It also weighs all its suspects alike, so even
-  with 24 memories she may point twice for one clack and not at all for another.
-- Should a typed line have a longest length? Here it has none, and a huge one can take 25 times its
-  size in memory.
+None.
 
 ## Rules that must always hold
 1. The ring always has twelve places.
-2. Every egg is either in the ring or stolen: never both, never neither, and never there twice.
-3. The computer never holds more memories than its stated limit.
-4. The computer never acts on a memory that it has dropped, and never peeks at the real nest.
+2. Every egg ever laid in a nest is either in that nest or stolen from it: never both, never neither,
+   and never there twice. Every night starts with twelve eggs and no stone.
+3. The computer never holds more memories than the limit stated at that dusk.
+4. The computer never acts on a memory that it has dropped, or on one from an earlier night, and
+   never peeks at the real nest.
 5. A shuffle moves things just as it's announced, so a player who keeps track is always right.
-6. The mother isn't told where a swap was until the duel is over.
+6. The mother isn't told where a swap was until the night is over.
 7. A mistyped or refused move costs nothing.
-8. A computer that has forgotten nothing is never wrong about the nest, in either role.
+8. A computer that has forgotten nothing of the night is never wrong about the nest, in either role.
 9. A night never has more stones than the mother may point at.
 10. The computer's move is never refused.
 11. All that the ending says was remembered follows from the memories that it marks as held.
+12. In a match, each side's score is exactly the number of eggs that it has kept for good.
 
 ## Other rules
 - The ring is covered for the thief too. A thief that has lost track may swap a stone for a stone,
@@ -37,10 +28,15 @@
 - When the computer mother finds a new stone, she stops suspecting the other places of its clack.
   If it could have come with either of two clacks, she goes on suspecting the places of both.
 - Stones look alike, so a computer that has lost a shuffle may imagine one stone in two places.
-- A player who is the thief is told what the mother forgets, as she forgets it. A player who is the
-  mother learns what the thief forgot only at dawn.
-- Rotating an arc of two places is a trade.
-- `quit`, or the end of input, abandons the duel with no ending, and exits with 0. A wrong option
-  exits with 2, and input that can't be read with 1. Output that can't be written exits with 101 once
-  the duel is over or left, or at once with 141 if it's a closed pipe.
-- At the question of roles, anything but a role or `quit` just brings the question again, even `help`.
+- The computer doesn't count the stones, so it may imagine more than three, or suspect places after
+  finding all three. It weighs all its suspects alike, so even with 24 memories she may point twice
+  for one clack and not at all for another.
+- A typed line has no longest length.
+- `quit`, or the end of input, abandons the duel or the match with no ending, and exits with 0. A
+  wrong option exits with 2, and input that can't be read with 1 and no score. Output that can't be
+  written exits with 101 once play is over or left, or at once with 141 if it's a closed pipe.
+- At the question of roles, anything but a role or `quit` just brings the question again, even `help`
+  or `score`. A match hasn't begun until it's answered, so leaving there prints no score.
+- Between nights, a line of only spaces counts as empty. `help` there gives the instructions with no
+  role or limit, since the next dusk states those.
+- A limit of 23 rises to 25, since only one of 24 or more stays as it is.
