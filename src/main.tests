@@ -161,3 +161,13 @@ test "leaving before dawn shows no ending" with scenarios {
     }
   })
 }
+
+// This was printed before there were matches.
+const golden_duel: [u8] = embed "golden/duel.txt"
+
+test "a single duel prints just what it always has, and has no score" with scenarios {
+  with_tool(() => {
+    night = transcript("mother --seed 2", "1\n2\n2\n6\nscore\n3\n12\n11\npoint 1 2 3\n")
+    expect night == golden_duel.utf8_lossy()
+  })
+}
