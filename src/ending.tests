@@ -74,9 +74,9 @@ test "of a shuffle that was made twice, only the one that's held is marked" {
 
 test "a suspicion is neither right nor wrong" {
   var real = Nest()
-  _ = real.swap_for_stone(2)
+  _ = real.swap_for_stone(2, hour: 1)
   real.shuffle(Shuffle { from: 3, to: 4 })
-  _ = real.swap_for_stone(4)
+  _ = real.swap_for_stone(4, hour: 3)
   sight = looked(1, 2, [:egg(:a), :stone, :egg(:c)])
   imagined = picture.imagine([sight, shuffled(3, 3, 4), clacked(3)])
   expect belief_cell(imagined.at(4)) == "(?)"

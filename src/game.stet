@@ -32,6 +32,9 @@ pub type Game {
   claim every place: Place { @nest.at(place) == replay.lying_at(@history, place).thing() }
   claim replay.is_possible(@history)
 
+  // Each stone stands for the egg that the history says it replaced.
+  claim every place: Place { @nest.theft_at(place) == replay.theft_at(@history, place) }
+
   // A night never has more stones than she may point at.
   claim @nest.stolen.size <= swap_count(@history) <= stone_count
 
@@ -294,7 +297,7 @@ pub fn Game.play(edit self, move: Move) -> Event? {
       @phase = next
     }
     :swap(place) => {
-      thing = @nest.swap_for_stone(place)
+      thing = @nest.swap_for_stone(place, @hour)
       event = record(edit @history, @hour, :swapped(Sight { place, thing }))
       @phase = :looking
     }

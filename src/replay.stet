@@ -1,7 +1,7 @@
 // What a night's history says about the nest, to someone who keeps perfect track. It's only for
 // claims, and shares no code with the nest or with the computer's picture of it.
 import ./game { Event, Hour }
-import ./nest { Egg, Thing }
+import ./nest { Egg, Theft, Thing }
 import ./ring { Place }
 
 // Stones look alike, but one can be told by the hour in which it was left.
@@ -19,6 +19,21 @@ pub spec fn lying_at(history: [Event], place: Place) -> Tracked {
     :shuffled(shuffle) => lying_at(earlier, ring.source(shuffle, place))
     :swapped(taken) if taken.place == place => :stone(latest.hour)
     else => lying_at(earlier, place)
+  }
+}
+
+// Follows a stone back to the swap that took an egg, past any that took only a stone.
+pub spec fn theft_at(history: [Event], place: Place) -> Theft? {
+  latest = try history.last()
+  earlier = history[..history.size - 1]
+  match latest.action {
+    :shuffled(shuffle) => theft_at(earlier, ring.source(shuffle, place))
+    :swapped(taken) if taken.place == place and taken.thing is :egg(egg) => Theft {
+      egg,
+      place,
+      hour: latest.hour,
+    }
+    else => theft_at(earlier, place)
   }
 }
 
