@@ -2,8 +2,33 @@
 import ./game { Hour }
 import ./ring { Place, Ring, Shuffle }
 
-// She knows each of her eggs by its markings.
-pub type Egg = a | b | c | d | e | f | g | h | i | j | k | l
+// She knows each of her eggs by its markings. Those after L are the fresh ones, in the order that
+// she lays them, and there are enough for the longest match.
+pub type Egg =
+  | a
+  | b
+  | c
+  | d
+  | e
+  | f
+  | g
+  | h
+  | i
+  | j
+  | k
+  | l
+  | m
+  | n
+  | o
+  | p
+  | q
+  | r
+  | s
+  | t
+  | u
+  | v
+  | w
+  | x
 
 // What can be seen at a place. Stones all look alike.
 pub type Thing = egg(Egg) | stone
@@ -14,10 +39,21 @@ pub data Theft { egg: Egg, place: Place, hour: Hour }
 // What's really at a place. A stone stands for the egg that it replaced, wherever it goes.
 type Content = egg(Egg) | stone(Theft)
 
-pub type Nest { contents: Ring<Content>, pub readonly stolen: List<Egg> }
-  // Every egg is either in the ring or stolen, and is there just once.
+// What became of the stone at a place. If no fresh egg was laid there, the stolen one came back.
+pub data Settlement { place: Place, theft: Theft, fresh: Egg? }
+
+pub type Nest {
+  contents: Ring<Content>,
+  pub readonly stolen: List<Egg> = [],  // taken tonight, so they may yet come back
+  pub readonly lost: List<Egg> = [],    // kept by the thief for good
+}
+  // Every egg that was ever laid is in the ring, stolen or lost, and is there just once. She has
+  // laid a fresh one for each that's lost.
   claim every egg: Egg {
-    @contents.items.count(item => item == :egg(egg)) + @stolen.count(taken => taken == egg) == 1
+    @contents.items.count(item => item == :egg(egg))
+        + @stolen.count(taken => taken == egg)
+        + @lost.count(kept => kept == egg)
+      == if Int(egg) < ring.place_count + @lost.size { 1 } else { 0 }
   }
 
   // There's a stone for each stolen egg.
@@ -29,12 +65,12 @@ pub type Nest { contents: Ring<Content>, pub readonly stolen: List<Egg> }
 
 // Returns the nest as she laid it, with her eggs in order from place 1.
 pub fn Nest.new() -> Nest {
-  claim result.stolen.is_empty()
+  claim result.stolen.is_empty() and result.lost.is_empty()
   claim every place: Place { result.at(place) == :egg(Egg.all[place - 1]) }
 
   var items = [Content.egg(:a); ring.place_count]
-  for at, egg in Egg.all { items[at] = :egg(egg) }
-  Nest { contents: Ring { items }, stolen: [] }
+  for at in 0..ring.place_count { items[at] = :egg(Egg.all[at]) }
+  Nest { contents: Ring { items } }
 }
 
 pub fn Nest.at(self, place: Place) -> Thing {
@@ -68,7 +104,7 @@ pub fn Nest.shuffle(edit self, shuffle: Shuffle) {
       and @theft_at(ring.destination(shuffle, place)) == (old self).theft_at(place)
   }
 
-  claim @stolen == old @stolen
+  claim @stolen == old @stolen and @lost == old @lost
 
   @contents.shuffle(shuffle)
 }
@@ -90,6 +126,7 @@ pub fn Nest.swap_for_stone(edit self, place: Place, hour: Hour) -> Thing {
   }
 
   claim @stolen == if result is :egg(egg) { old @stolen + [egg] } else { old @stolen }
+  claim @lost == old @lost
 
   taken = @at(place)
   if taken is :egg(egg) {
@@ -98,4 +135,30 @@ pub fn Nest.swap_for_stone(edit self, place: Place, hour: Hour) -> Thing {
   }
 
   taken
+}
+
+// Whether there would be a name for each fresh egg, even if every stone were missed.
+pub spec fn Nest.has_names_left(self) -> Bool {
+  ring.place_count + @lost.size + @stolen.size <= Egg.all.size
+}
+
+// Puts an egg in place of each stone, and says what became of them, in order of place.
+pub fn Nest.settle(edit self, pointed: [Place]) -> List<Settlement> {
+  proved require @has_names_left()
+
+  var settlements = List<Settlement>()
+  for place in ring.places {
+    theft = @theft_at(place) else continue
+    var fresh: Egg? = none
+    if not pointed.has(place) {
+      fresh = Egg.all[ring.place_count + @lost.size]
+      @lost.push(theft.egg)
+    }
+
+    @stolen.retain(egg => egg != theft.egg)
+    @contents.set(place, :egg(fresh else theft.egg))
+    settlements.push(Settlement { place, theft, fresh })
+  }
+
+  settlements
 }
