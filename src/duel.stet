@@ -2,6 +2,7 @@
 import ./computer
 import ./game { Event, Game, Move, Role }
 import ./memory { Limit, Memory }
+import ./nest { Nest }
 import ./picture
 import ./ring { Place }
 
@@ -35,11 +36,13 @@ pub type Duel {
 // memory.
 pub data Report { event: Event, forgotten: Event? }
 
-pub fn Duel.new(player: Role, limit: Limit, seed: Int) -> Duel {
-  claim result.memory.limit == limit and result.memory.held.is_empty()
-  claim result.player == player and result.seed == seed and result.game == Game()
+pub fn Duel.new(player: Role, limit: Limit, seed: Int, take laid: Nest = Nest()) -> Duel {
+  proved require laid.stolen.is_empty()
 
-  Duel { player, seed, game: Game(), memory: Memory(limit) }
+  claim result.memory.limit == limit and result.memory.held.is_empty()
+  claim result.player == player and result.seed == seed and result.game == Game(laid)
+
+  Duel { player, seed, game: Game(laid), memory: Memory(limit) }
 }
 
 pub fn Duel.is_computers_turn(self) -> Bool { @game.phase.mover() == @player.opponent() }
@@ -86,7 +89,7 @@ pub proof fn is_never_wrong_unless_it_forgets(duel: Duel, place: Place) {
     imagined.at(place).is_stone() == (duel.game.nest.at(place) is :stone)
   }
 
-  prove picture.is_whole_account(duel.memory.held, duel.game.history)
+  prove picture.is_whole_account(duel.memory.held, duel.game.dusk, duel.game.history)
 }
 
 // Makes a move for whoever's turn it is. Returns none if there was nothing to see or hear.
@@ -95,6 +98,7 @@ pub fn Duel.play(edit self, move: Move) -> Report? {
   claim succeeds == (old @game).allows(move)
   claim if succeeds { (old @game).leads_to(move, @game.hour, @game.phase) }
   claim @player == old @player and @seed == old @seed and @memory.limit == old @memory.limit
+  claim @game.dusk == old @game.dusk and @game.nest.lost == old @game.nest.lost
 
   // The move that was asked for is made, and both sides learn of it, each as its role perceives it.
   claim if succeeds and result is some(report) {

@@ -1,5 +1,5 @@
 // The rules of one night, whoever is playing: whose turn it is, what they may do, and who wins.
-import ./nest { Nest, Thing }
+import ./nest { Layout, Nest, Thing }
 import ./replay
 import ./ring { Place, Shuffle }
 
@@ -23,14 +23,17 @@ pub type Action = shuffled(Shuffle) | swapped(Sight) | clacked | looked([Sight; 
 pub data Event { hour: Hour, action: Action }
 
 pub type Game {
+  pub readonly dusk: Layout,
   pub readonly nest: Nest,
   pub readonly hour: Hour = 1,
   pub readonly phase: Phase = :first_shuffle,
   pub readonly history: List<Event> = [],
 }
   // Replaying the history gives the nest, so whoever keeps track is always right.
-  claim every place: Place { @nest.at(place) == replay.lying_at(@history, place).thing() }
-  claim replay.is_possible(@history)
+  claim every place: Place {
+    @nest.at(place) == replay.lying_at(@dusk, @history, place).thing()
+  }
+  claim replay.is_possible(@dusk, @history)
 
   // Each stone stands for the egg that the history says it replaced.
   claim every place: Place { @nest.theft_at(place) == replay.theft_at(@history, place) }
@@ -134,11 +137,13 @@ pub fn shuffled_places(events: [Event], hour: Hour) -> List<Place> {
   }))
 }
 
-pub fn Game.new() -> Game {
-  claim result.hour == 1 and result.phase == :first_shuffle and result.history.is_empty()
-  claim result.nest == Nest()
+pub fn Game.new(take laid: Nest = Nest()) -> Game {
+  proved require laid.stolen.is_empty()
 
-  Game { nest: Nest() }
+  claim result.hour == 1 and result.phase == :first_shuffle and result.history.is_empty()
+  claim result.nest == laid and result.dusk == laid.layout()
+
+  Game { dusk: laid.layout(), nest: laid }
 }
 
 // A swap needs a shuffle to cover it.
@@ -254,6 +259,9 @@ pub spec fn carries_out(action: Action, move: Move) -> Bool {
 pub fn Game.play(edit self, move: Move) -> Event? {
   // A refused move costs nothing.
   claim if fails { identical(self, old self) }
+
+  // No egg is lost for good before the nest is settled.
+  claim @dusk == old @dusk and @nest.lost == old @nest.lost
 
   // A move is made just if the rules allow it, and then the right turn comes next.
   claim succeeds == (old self).allows(move)

@@ -89,3 +89,14 @@ test "at dawn she points at three different places, which ends the game" {
   expect game.phase == :over([2, 5, 9])
   expect game.play(:point([1, 2, 3])) fails :out_of_turn
 }
+
+test "a night can start from the nest that an earlier one left" {
+  var settled = night_with_swaps([2, 5, 9]).nest
+  _ = settled.settle([5, 9, 10])
+  settled.shuffle(Shuffle { from: 1, to: 2 })
+  var game = Game(settled)
+  game.stir(1)
+  expect game.play(:swap(1))?.action == :swapped(Sight { place: 1, thing: :egg(:m) })
+  expect game.nest.stolen == [:m] and game.nest.lost == [:b]
+  expect game.dusk.at(1) == :m and game.dusk.at(2) == :a
+}

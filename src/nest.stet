@@ -1,4 +1,5 @@
 // The real nest: what lies at each place, and which eggs the thief has carried off.
+import arrays
 import ./game { Hour }
 import ./ring { Place, Ring, Shuffle }
 
@@ -29,6 +30,9 @@ pub type Egg =
   | v
   | w
   | x
+
+// Where the eggs lie in a nest that has no stone.
+pub type Layout = Ring<Egg>
 
 // What can be seen at a place. Stones all look alike.
 pub type Thing = egg(Egg) | stone
@@ -87,6 +91,14 @@ pub fn Nest.theft_at(self, place: Place) -> Theft? {
   claim (result is none) == (@at(place) is :egg(_))
 
   if @contents.at(place) is :stone(theft) { theft } else { none }
+}
+
+pub fn Nest.layout(self) -> Layout {
+  proved require @stolen.is_empty()
+
+  claim every place: Place { @at(place) == :egg(result.at(place)) }
+
+  Ring { items: arrays.map(@contents.items, item => if item is :egg(egg) { egg } else { never }) }
 }
 
 pub fn Nest.stone_places(self) -> List<Place> {

@@ -1,7 +1,7 @@
 // The nest as someone imagines it from the events that they remember. A picture is worked out
 // afresh for each decision, since one that was kept would carry traces of dropped memories.
 import ./game { Event, Hour, Role, Sight }
-import ./nest { Thing }
+import ./nest { Layout, Thing }
 import ./replay { Tracked }
 import ./ring { Place, Ring }
 
@@ -35,8 +35,10 @@ pub spec fn Belief.fits(self, real: Tracked) -> Bool {
   }
 }
 
-pub spec fn fits(picture: Picture, history: [Event]) -> Bool {
-  every place: Place { picture.at(place).fits(replay.lying_at(history, place)) }
+pub spec fn fits(picture: Picture, dusk: Layout, history: [Event]) -> Bool {
+  every place: Place {
+    picture.at(place).fits(replay.lying_at(dusk, history, place))
+  }
 }
 
 spec fn is_memory_of(event: Event, real: Event) -> Bool {
@@ -44,8 +46,8 @@ spec fn is_memory_of(event: Event, real: Event) -> Bool {
 }
 
 // Whether the events are all of a real night's history, as one side or the other perceived it.
-pub spec fn is_whole_account(events: [Event], history: [Event]) -> Bool {
-  replay.is_possible(history)
+pub spec fn is_whole_account(events: [Event], dusk: Layout, history: [Event]) -> Bool {
+  replay.is_possible(dusk, history)
     and events.size == history.size
     and every at, event in events { is_memory_of(event, history[at]) }
 }
@@ -101,8 +103,8 @@ spec fn is_grounded(picture: Picture, events: [Event], count: Int) -> Bool {
 // Replays the events. If a shuffle is missing from them, what it moved stays in its old place.
 pub fn imagine(events: [Event]) -> Picture {
   // If nothing is missing, the picture isn't wrong about any place.
-  claim every history: List<Event> {
-    if is_whole_account(events, history) { fits(result, history) }
+  claim every dusk: Layout, history: List<Event> {
+    if is_whole_account(events, dusk, history) { fits(result, dusk, history) }
   }
 
   // Whatever is missing, nothing is made up, and no stone that's remembered is left out.
@@ -113,8 +115,8 @@ pub fn imagine(events: [Event]) -> Picture {
 
   var picture: Picture = Ring { items: [Belief {}; ring.place_count] }
   for at in 0..events.size {
-    invariant every history: List<Event> {
-      if is_whole_account(events, history) { fits(picture, history[..at]) }
+    invariant every dusk: Layout, history: List<Event> {
+      if is_whole_account(events, dusk, history) { fits(picture, dusk, history[..at]) }
     }
 
     take_in(edit picture, events, at)
@@ -126,9 +128,9 @@ pub fn imagine(events: [Event]) -> Picture {
 fn take_in(edit picture: Picture, events: [Event], at: Int) {
   require 0 <= at < events.size
 
-  claim every history: List<Event> {
-    if is_whole_account(events, history) and fits(old picture, history[..at]) {
-      fits(picture, history[..at + 1])
+  claim every dusk: Layout, history: List<Event> {
+    if is_whole_account(events, dusk, history) and fits(old picture, dusk, history[..at]) {
+      fits(picture, dusk, history[..at + 1])
     }
   }
 
@@ -174,11 +176,11 @@ fn clear(edit picture: Picture, hour: Hour) {
 
 fn see(edit picture: Picture, sight: Sight, hour: Hour) {
   // Nothing wrong is ever concluded from a true sight.
-  claim every history: List<Event> {
-    if replay.is_possible(history)
-        and fits(old picture, history)
-        and sight.thing == replay.lying_at(history, sight.place).thing() {
-      fits(picture, history)
+  claim every dusk: Layout, history: List<Event> {
+    if replay.is_possible(dusk, history)
+        and fits(old picture, dusk, history)
+        and sight.thing == replay.lying_at(dusk, history, sight.place).thing() {
+      fits(picture, dusk, history)
     }
   }
 
@@ -214,13 +216,13 @@ fn see(edit picture: Picture, sight: Sight, hour: Hour) {
   expected = picture.at(sight.place)
   if sight.thing is :stone and not expected.is_stone() and expected.suspected is [explained] {
     // That clack left this stone, so it left no other.
-    prove every history: List<Event>, place: Place {
-      if replay.is_possible(history)
-          and replay.lying_at(history, sight.place) == :stone(explained) {
-        place == sight.place or replay.lying_at(history, place) != :stone(explained)
+    prove every dusk: Layout, history: List<Event>, place: Place {
+      if replay.is_possible(dusk, history)
+          and replay.lying_at(dusk, history, sight.place) == :stone(explained) {
+        place == sight.place or replay.lying_at(dusk, history, place) != :stone(explained)
       }
     } by {
-      replay.stones_differ(history, sight.place, place)
+      replay.stones_differ(dusk, history, sight.place, place)
     }
 
     clear(edit picture, explained)

@@ -1,7 +1,7 @@
 // What a night's history says about the nest, to someone who keeps perfect track. It's only for
 // claims, and shares no code with the nest or with the computer's picture of it.
 import ./game { Event, Hour }
-import ./nest { Egg, Theft, Thing }
+import ./nest { Egg, Layout, Theft, Thing }
 import ./ring { Place }
 
 // Stones look alike, but one can be told by the hour in which it was left.
@@ -11,14 +11,14 @@ pub spec fn Tracked.thing(self) -> Thing {
   if self is :egg(egg) { :egg(egg) } else { :stone }
 }
 
-// What lies at the place after these events.
-pub spec fn lying_at(history: [Event], place: Place) -> Tracked {
-  latest = history.last() else return :egg(Egg.all[place - 1])
+// What lies at the place after these events, on a night that began with this layout.
+pub spec fn lying_at(dusk: Layout, history: [Event], place: Place) -> Tracked {
+  latest = history.last() else return :egg(dusk.at(place))
   earlier = history[..history.size - 1]
   match latest.action {
-    :shuffled(shuffle) => lying_at(earlier, ring.source(shuffle, place))
+    :shuffled(shuffle) => lying_at(dusk, earlier, ring.source(shuffle, place))
     :swapped(taken) if taken.place == place => :stone(latest.hour)
-    else => lying_at(earlier, place)
+    else => lying_at(dusk, earlier, place)
   }
 }
 
@@ -38,38 +38,38 @@ pub spec fn theft_at(history: [Event], place: Place) -> Theft? {
 }
 
 // Whether the event could really come after the earlier ones.
-pub spec fn can_follow(earlier: [Event], event: Event) -> Bool {
+pub spec fn can_follow(dusk: Layout, earlier: [Event], event: Event) -> Bool {
   match event.action {
     :shuffled(_) => true
-    :swapped(taken) => taken.thing == lying_at(earlier, taken.place).thing()
+    :swapped(taken) => taken.thing == lying_at(dusk, earlier, taken.place).thing()
       and game.was_shuffled(earlier, event.hour, taken.place)
       and not game.has_swap(earlier, event.hour)
     :clacked => false
     :looked(sights) => every sight in sights {
-      sight.thing == lying_at(earlier, sight.place).thing()
+      sight.thing == lying_at(dusk, earlier, sight.place).thing()
     }
   }
 }
 
-pub spec fn is_possible(history: [Event]) -> Bool {
-  every at, event in history { can_follow(history[..at], event) }
+pub spec fn is_possible(dusk: Layout, history: [Event]) -> Bool {
+  every at, event in history { can_follow(dusk, history[..at], event) }
 }
 
 // Each stone was left by a swap, and no two in the same hour.
-pub proof fn stones_differ(history: [Event], a: Place, b: Place) {
-  require is_possible(history)
+pub proof fn stones_differ(dusk: Layout, history: [Event], a: Place, b: Place) {
+  require is_possible(dusk, history)
 
-  claim if lying_at(history, a) is :stone(hour) {
-    game.has_swap(history, hour) and (a == b or lying_at(history, b) != :stone(hour))
+  claim if lying_at(dusk, history, a) is :stone(hour) {
+    game.has_swap(history, hour) and (a == b or lying_at(dusk, history, b) != :stone(hour))
   }
 
   if history.last() is some(latest) {
     earlier = history[..history.size - 1]
     if latest.action is :shuffled(shuffle) {
-      stones_differ(earlier, ring.source(shuffle, a), ring.source(shuffle, b))
+      stones_differ(dusk, earlier, ring.source(shuffle, a), ring.source(shuffle, b))
     } else {
-      stones_differ(earlier, a, b)
-      stones_differ(earlier, b, a)
+      stones_differ(dusk, earlier, a, b)
+      stones_differ(dusk, earlier, b, a)
     }
   }
 }
