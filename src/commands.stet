@@ -29,6 +29,8 @@ pub fn parse_role(line: Str) -> Role? {
 
 pub fn is_quit(line: Str) -> Bool { words_of(line) is ["quit" | "q"] }
 
+pub fn is_next(line: Str) -> Bool { line.is_blank() or words_of(line) is ["next"] }
+
 // A line of bare numbers is read as the kind of move that the phase calls for.
 pub fn parse(line: Str, phase: Phase) -> Command {
   if is_quit(line) { return :quit }

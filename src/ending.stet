@@ -14,7 +14,7 @@ pub fn tell(duel: Duel, accusation: Accusation) -> Text {
     nests(duel, imagined),
     comparison(duel.game.nest, imagined),
     recollection(duel),
-    verdict(duel, accusation),
+    haul(duel, accusation),
   ].join("\n\n")
 }
 
@@ -85,12 +85,17 @@ fn recollection(duel: Duel) -> Text {
   "The {computer} held {held} of {lines.size} at dawn:\n{lines.reversed().join("\n")}"
 }
 
-fn verdict(duel: Duel, accusation: Accusation) -> Text {
+fn haul(duel: Duel, accusation: Accusation) -> Text {
   stolen = duel.game.nest.stolen
   loot = if stolen.is_empty() { "none" } else { stolen.map(drawing.letter).join(" ") }
   unfound = duel.game.unfound_stones(accusation)
   missed = if unfound.is_empty() { "none" } else { "at {numbers(unfound)}" }
+  "Eggs stolen: {loot}. Stones missed: {missed}."
+}
+
+// The last line of a single duel. A night of a match has no winner of its own.
+pub fn verdict(duel: Duel, accusation: Accusation) -> Text {
   winner = duel.game.winner(accusation)
   cheer = if winner == duel.player { "Well played!" } else { "Better luck tomorrow night." }
-  "Eggs stolen: {loot}. Stones missed: {missed}.\nThe {winner} wins. {cheer} (seed {duel.seed})"
+  "The {winner} wins. {cheer} (seed {duel.seed})"
 }

@@ -110,8 +110,8 @@ test "an egg stays in doubt if the stone that she found may be from an earlier c
 
 test "the verdict names the loot, the missed stones and the winner" {
   duel = outwitted_mother()
-  expect verdict(duel, [2, 3, 4])
-    == "Eggs stolen: C. Stones missed: at 5.\nThe thief wins. Well played! (seed 42)"
-  expect verdict(duel, [3, 4, 5])
-    == "Eggs stolen: C. Stones missed: none.\nThe mother wins. Better luck tomorrow night. (seed 42)"
+  expect haul(duel, [2, 3, 4]) == "Eggs stolen: C. Stones missed: at 5."
+  expect verdict(duel, [2, 3, 4]) == "The thief wins. Well played! (seed 42)"
+  expect haul(duel, [3, 4, 5]) == "Eggs stolen: C. Stones missed: none."
+  expect verdict(duel, [3, 4, 5]) == "The mother wins. Better luck tomorrow night. (seed 42)"
 }

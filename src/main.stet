@@ -1,6 +1,7 @@
-// stones [mother|thief] [--memory N] [--seed N]
+// stones [mother|thief] [--memory N] [--seed N] [--rounds N]
 //
-// Plays one duel on standard input and output, a whole line at a time.
+// Plays one duel, or a match of several nights, on standard input and output, a whole line at a
+// time.
 must not panic
 
 import cli
@@ -8,9 +9,11 @@ import io
 import ./commands
 import ./duel { Duel }
 import ./ending
-import ./game { Move, Role }
+import ./game { Accusation, Move, Role }
 import ./memory { Limit }
 import ./narration
+import ./series { Rounds, Series }
+import ./series_narration
 
 claim never uses Duel.play except [make_move]
 
@@ -19,6 +22,7 @@ data Options {
   role: Role?,
   memory: Limit = 7,  // the most memories that the computer can hold
   seed: Int?,         // repeat the computer's luck from an earlier duel
+  rounds: Rounds?,    // play a match of this many rounds, of two nights each
 }
 
 Options is cli.Cli { role as "ROLE" }
@@ -76,17 +80,10 @@ fn take_turn(edit duel: Duel, edit input: io.Reader) {
   }
 }
 
-fn play(options: Options) {
-  var input = io.stdin()
-  role = options.role else ask_role(edit input)
-  var duel = Duel(role, options.memory, options.seed else Random.below(1_000_000))
-  Console.print(narration.opening(duel))
+// Plays from dusk until the mother has pointed.
+fn play_night(edit duel: Duel, edit input: io.Reader) -> Accusation {
   loop {
-    if duel.game.phase is :over(accusation) {
-      Console.print(ending.tell(duel, accusation))
-      return
-    }
-
+    if duel.game.phase is :over(accusation) { return accusation }
     if duel.game.phase is :first_shuffle { Console.print(narration.hour_heading(duel.game.hour)) }
 
     if duel.is_computers_turn() {
@@ -94,6 +91,49 @@ fn play(options: Options) {
     } else {
       take_turn(edit duel, edit input)
     }
+  }
+}
+
+fn play_duel(take duel: Duel, edit input: io.Reader) {
+  Console.print(narration.opening(duel))
+  accusation = play_night(edit duel, edit input)
+  Console.print(ending.tell(duel, accusation))
+  Console.print(ending.verdict(duel, accusation))
+}
+
+fn wait_for_next(series: Series, edit input: io.Reader) {
+  loop {
+    line = ask(edit input, series_narration.ready_question(series))
+    if commands.is_next(line) { return }
+    if commands.is_quit(line) { fail Left {} }
+  }
+}
+
+fn play_series(edit series: Series, edit input: io.Reader) {
+  Console.print(series_narration.opening)
+  while not series.is_over() {
+    if series.night() > 1 { wait_for_next(series, edit input) }
+
+    var duel = series.begin_night()
+    Console.print(series_narration.dusk(series, duel))
+    accusation = play_night(edit duel, edit input)
+    Console.print(ending.tell(duel, accusation))
+    for settled in series.end_night(duel) { Console.print(series_narration.settlement(settled)) }
+    Console.print(series_narration.score_line(series.score()))
+  }
+
+  Console.print(series_narration.verdict(series.score(), series.seed))
+}
+
+fn play(options: Options) {
+  var input = io.stdin()
+  role = options.role else ask_role(edit input)
+  seed = options.seed else Random.below(1_000_000)
+  if options.rounds is some(rounds) {
+    var series = Series(role, options.memory, seed, rounds)
+    play_series(edit series, edit input)
+  } else {
+    play_duel(Duel(role, options.memory, seed), edit input)
   }
 }
 

@@ -2,6 +2,7 @@
 import server/scenarios { CommandResult, becomes_true, run_command, start_command }
 import ./careful_player
 import ./careful_reader
+import ./drawing
 import ./ring { Place, Shuffle }
 
 fn with_tool(scene: fn()) { scenarios.run(main, autostart: false, scene) }
@@ -169,5 +170,107 @@ test "a single duel prints just what it always has, and has no score" with scena
   with_tool(() => {
     night = transcript("mother --seed 2", "1\n2\n2\n6\nscore\n3\n12\n11\npoint 1 2 3\n")
     expect night == golden_duel.utf8_lossy()
+  })
+}
+
+test "a match has from one to four rounds" with scenarios {
+  with_tool(() => {
+    for rounds in ["0", "5", "two"] {
+      ran = run_command("--rounds {rounds}")
+      expect ran.exit_code == 2 and ran.stdout == ""
+    }
+  })
+}
+
+// With seed 2, these looks end with stones at 3, 6 and 8.
+const watchful_night = "1\n2\n2\n6\n3\n12\n11\n"
+const idle_night = "1 2\n2 1\npass\n".repeat(6) + "1 2\n2 1\n"
+
+// Its third swap is of a stone for a stone.
+const greedy_night = "1 4\n7 10\nswap 2\n1 4\n7 10\n".repeat(3) + "1 4\n7 10\n"
+
+fn expect_dusk(story: Str, night: Str, role: Role, limit: Str, eggs: Str) {
+  letters = eggs.words().list()
+  face = drawing.clock_face(place => "({letters[place - 1]})").join("\n")
+  (_, some(rest)) = story.cut_text("\n== Night {night} ==\n") else panic("no such night")
+  expect rest.lines()[0] == "You are the {role}. The {role.opponent()} holds at most {limit}."
+  expect rest.lines()[3..12].join("\n") == face
+}
+
+test "missed eggs are lost, and the nest is kept for the next round" with scenarios {
+  with_tool(() => {
+    round = "{watchful_night}point 1 2 3\nnext\n{idle_night}"
+    story = transcript("mother --seed 2 --rounds 2", "{round}\n{watchful_night}point 1 2 3\n")
+    expect story.contains("""
+      Eggs stolen: K E D. Stones missed: at 6 8.
+      Egg D, taken from 3 in hour 6, comes back at 3.
+      Egg E, taken from 2 in hour 4, is lost. Egg M is laid at 6.
+      Egg K, taken from 3 in hour 2, is lost. Egg N is laid at 8.
+      Score: you 0, computer 2.
+      Ready for night 2? (next)
+      """)
+    expect_dusk(story, "1 of 4", :mother, "7 memories", "A B C D E F G H I J K L")
+    expect_dusk(story, "2 of 4", :thief, "7 memories", "A B C D E F G H I J K L")
+    expect story.contains("Stones missed: none.\nScore: you 0, computer 2.\nReady for night 3?")
+    expect_dusk(story, "3 of 4", :mother, "5 memories", "A B D I F M C N L G H J")
+    expect story.lines().filter(line => line.contains(" is laid at "))[2].contains("Egg O is laid")
+
+    expect transcript("mother --seed 2 --rounds 1", round).ends_with(
+      "none.\nScore: you 0, computer 2.\nThe computer wins the match, 2 to 0. (seed 2)\n"
+    )
+  })
+}
+
+test "found eggs come back where their stones lay" with scenarios {
+  with_tool(() => {
+    round = "{watchful_night}point 3 6 8\nnext\n{idle_night}"
+    story = transcript("mother --seed 2 --rounds 2", "{round}next\n")
+    expect story.contains("""
+      Egg D, taken from 3 in hour 6, comes back at 3.
+      Egg E, taken from 2 in hour 4, comes back at 6.
+      Egg K, taken from 3 in hour 2, comes back at 8.
+      """)
+    expect_dusk(story, "3 of 4", :mother, "7 memories", "A B D I F E C K L G H J")
+    expect transcript("mother --seed 2 --rounds 1", round)
+      .ends_with("\nThe match is drawn, 0 to 0. (seed 2)\n")
+  })
+}
+
+test "a stone that's swapped for a stone is settled as the first swap" with scenarios {
+  with_tool(() => {
+    story = transcript("thief --seed 7 --rounds 1", greedy_night)
+    expect story.count("stolen back") == 1
+    expect story.contains("""
+      Stones missed: none.
+      Egg A, taken from 2 in hour 3, comes back at 2.
+      Egg C, taken from 2 in hour 1, comes back at 4.
+      Score: you 0, computer 0.
+      """)
+  })
+}
+
+test "the computer's limit follows how the round went" with scenarios {
+  with_tool(() => {
+    arguments = "thief --seed 7 --memory 1 --rounds 2"
+    until_dawn = "{greedy_night}next\n{watchful_night}"
+    rehearsal = transcript(arguments, "{until_dawn}point 1 2 3\n")
+    expect rehearsal.contains("""
+      Egg A, taken from 2 in hour 3, is lost. Egg M is laid at 2.
+      Egg C, taken from 2 in hour 1, is lost. Egg N is laid at 4.
+      Score: you 2, computer 0.
+      """)
+
+    settled = rehearsal.lines().filter(line => line.starts_with("Egg "))
+    stones = settled[2..].map(line => careful_player.numbers_in(line)[2])
+    expect stones.size == 3
+    places = stones + careful_player.reading_order.filter(place => not stones.has(place))
+    for missed in 0..=3 {
+      pointed = places[missed..missed + 3].map(place => "{place}").join(" ")
+      story = transcript(arguments, "{until_dawn}point {pointed}\nnext\n")
+      expect story.contains("Score: you 2, computer {missed}.\nReady for night 3?")
+      expect story.count("Egg M is laid") == if missed == 0 { 1 } else { 2 }
+      limit = if missed < 2 { "3 memories" } else { "1 memory" }
+      expect_dusk(story, "3 of 4", :thief, limit, "D M B N E F J G H I K L")
+    }
   })
 }

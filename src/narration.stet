@@ -2,10 +2,12 @@
 import ./drawing
 import ./duel { Duel, Report }
 import ./game { Action, Game, Hour, Refusal, Role, Sight }
-import ./nest { Nest, Thing }
+import ./nest { Thing }
 import ./ring { Place, Shuffle }
 
-const rules = """
+pub const title = "STONES IN THE EGG RING"
+
+pub const rules = """
   An oviraptor broods twelve eggs in a ring. In each of the night's seven hours:
 
     1. The thief shuffles twice under her feathers, and she feels each move.
@@ -25,19 +27,20 @@ const rules = """
 
 pub const role_question = "Will you be the mother or the thief?"
 
-pub fn help(duel: Duel) -> Text {
+pub fn briefing(duel: Duel) -> Text {
   """
-    {rules}
-
     You are the {duel.player}. The {duel.player.opponent()} holds at most {memories(duel.memory.limit)}.
     Each shuffle, swap or look takes one. Old ones fade first, but stones linger.
     """
 }
 
-pub fn opening(duel: Duel) -> Text {
-  laid = Nest()
-  face = drawing.clock_face(place => drawing.cell(laid.at(place))).join("\n")
-  "STONES IN THE EGG RING\n\n{help(duel)}\n\n{face}\n\nDusk falls, and she settles over her eggs."
+pub fn help(duel: Duel) -> Text { "{rules}\n\n{briefing(duel)}" }
+
+pub fn opening(duel: Duel) -> Text { "{title}\n\n{rules}\n\n{dusk(duel)}" }
+
+pub fn dusk(duel: Duel) -> Text {
+  face = drawing.clock_face(place => drawing.cell(Thing.egg(duel.game.dusk.at(place)))).join("\n")
+  "{briefing(duel)}\n\n{face}\n\nDusk falls, and she settles over her eggs."
 }
 
 pub fn memories(count: Int) -> Text { count.with_noun("memory", "memories") }
