@@ -2,7 +2,7 @@
 import ./game { Move, Phase, Role }
 import ./ring { Place, Shuffle }
 
-pub type Command = move(Move) | help | quit
+pub type Command = move(Move) | help | score | quit
 
 pub table Mistake | message: Str {
   unknown         | "That isn't a move. Type help for the rules, or quit to leave."
@@ -29,14 +29,19 @@ pub fn parse_role(line: Str) -> Role? {
 
 pub fn is_quit(line: Str) -> Bool { words_of(line) is ["quit" | "q"] }
 
+pub fn is_help(line: Str) -> Bool { words_of(line) is ["help" | "h" | "?"] }
+
+pub fn is_score(line: Str) -> Bool { words_of(line) is ["score"] }
+
 pub fn is_next(line: Str) -> Bool { line.is_blank() or words_of(line) is ["next"] }
 
 // A line of bare numbers is read as the kind of move that the phase calls for.
 pub fn parse(line: Str, phase: Phase) -> Command {
   if is_quit(line) { return :quit }
-  words = words_of(line)
-  if words is ["help" | "h" | "?"] { return :help }
+  if is_help(line) { return :help }
+  if is_score(line) { return :score }
 
+  words = words_of(line)
   :move(match words {
     ["rotate" | "r", ..] => parse_rotate(words[1..])
     ["trade" | "t", ..] => parse_trade(words[1..])

@@ -6,6 +6,7 @@ test "each move can be spelled out" {
   expect parse("  LOOK\t12 ", :looking) == :move(:look(12))
   expect parse("point 2, 5,9", :pointing) == :move(:point([2, 5, 9]))
   expect parse("?", :looking) == :help
+  expect parse("Score", :looking) == :score
   expect parse("Quit", :looking) == :quit
 }
 
@@ -51,4 +52,9 @@ test "a role is chosen by its name or its initial" {
   expect parse_role("Mother") == :mother
   expect parse_role(" t") == :thief
   expect parse_role("egg") is none
+}
+
+test "only next, or an empty line, goes on to the next night" {
+  expect is_next(each("next", " NEXT ", "", " "))
+  expect not is_next(each("n", "next 2", ",", "1"))
 }

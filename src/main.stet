@@ -54,8 +54,10 @@ fn make_move(edit duel: Duel, move: Move) {
   if duel.play(move) is some(report) { Console.print(narration.tell(report, duel.player)) }
 }
 
-// Keeps asking until the player has made a legal move.
-fn take_turn(edit duel: Duel, edit input: io.Reader) {
+fn print_score(series: Series) { Console.print(series_narration.score_line(series.score())) }
+
+// Keeps asking until the player has made a legal move. A single duel has no series.
+fn take_turn(edit duel: Duel, series: Series?, edit input: io.Reader) {
   require duel.game.phase.mover() == duel.player
 
   loop {
@@ -66,7 +68,10 @@ fn take_turn(edit duel: Duel, edit input: io.Reader) {
     }
 
     match command {
-      :help => Console.print(narration.help(duel))
+      :help if series is none => Console.print(narration.help(duel))
+      :help => Console.print(series_narration.help(duel))
+      :score if series is some(so_far) => print_score(so_far)
+      :score => Console.print(commands.Mistake.unknown.message)
       :quit => fail Left {}
       :move(move) => {
         make_move(edit duel, move) catch reason {
@@ -81,7 +86,7 @@ fn take_turn(edit duel: Duel, edit input: io.Reader) {
 }
 
 // Plays from dusk until the mother has pointed.
-fn play_night(edit duel: Duel, edit input: io.Reader) -> Accusation {
+fn play_night(edit duel: Duel, series: Series?, edit input: io.Reader) -> Accusation {
   loop {
     if duel.game.phase is :over(accusation) { return accusation }
     if duel.game.phase is :first_shuffle { Console.print(narration.hour_heading(duel.game.hour)) }
@@ -89,14 +94,14 @@ fn play_night(edit duel: Duel, edit input: io.Reader) -> Accusation {
     if duel.is_computers_turn() {
       make_move(edit duel, duel.computer_move()) catch _ { never }
     } else {
-      take_turn(edit duel, edit input)
+      take_turn(edit duel, series, edit input)
     }
   }
 }
 
 fn play_duel(take duel: Duel, edit input: io.Reader) {
   Console.print(narration.opening(duel))
-  accusation = play_night(edit duel, edit input)
+  accusation = play_night(edit duel, none, edit input)
   Console.print(ending.tell(duel, accusation))
   Console.print(ending.verdict(duel, accusation))
 }
@@ -106,6 +111,8 @@ fn wait_for_next(series: Series, edit input: io.Reader) {
     line = ask(edit input, series_narration.ready_question(series))
     if commands.is_next(line) { return }
     if commands.is_quit(line) { fail Left {} }
+    if commands.is_help(line) { Console.print(series_narration.instructions) }
+    if commands.is_score(line) { print_score(series) }
   }
 }
 
@@ -116,10 +123,10 @@ fn play_series(edit series: Series, edit input: io.Reader) {
 
     var duel = series.begin_night()
     Console.print(series_narration.dusk(series, duel))
-    accusation = play_night(edit duel, edit input)
+    accusation = play_night(edit duel, series, edit input)
     Console.print(ending.tell(duel, accusation))
     for settled in series.end_night(duel) { Console.print(series_narration.settlement(settled)) }
-    Console.print(series_narration.score_line(series.score()))
+    print_score(series)
   }
 
   Console.print(series_narration.verdict(series.score(), series.seed))
@@ -131,7 +138,10 @@ fn play(options: Options) {
   seed = options.seed else Random.below(1_000_000)
   if options.rounds is some(rounds) {
     var series = Series(role, options.memory, seed, rounds)
-    play_series(edit series, edit input)
+    play_series(edit series, edit input) catch Left(left) {
+      print_score(series)
+      fail left
+    }
   } else {
     play_duel(Duel(role, options.memory, seed), edit input)
   }

@@ -274,3 +274,50 @@ test "the computer's limit follows how the round went" with scenarios {
     }
   })
 }
+
+test "the score costs nothing, and is told on leaving" with scenarios {
+  with_tool(() => {
+    arguments = "mother --seed 2 --rounds 2"
+    plain = transcript(arguments, "{watchful_night}point 1 2 3\n")
+    curious =
+      transcript(arguments, "1\n2\n2\n6\nscore\n3\n12\n11\npoint 1 2 3\ndance\nquit\nnext\n")
+    asked = "Score: you 0, computer 0.\nWhere do you lift yourself? (look N)\n"
+    ready = "Ready for night 2? (next)\n"
+    expect curious.count(asked) == 1
+    expect curious.ends_with(
+      "{ready}{ready}Score: you 0, computer 2.\nYou slip away into the night.\n"
+    )
+    expect curious.replace(asked, "").replace(ready + ready, ready) == plain
+  })
+}
+
+test "an egg that was stolen tonight isn't in the score" with scenarios {
+  with_tool(() => {
+    typed = "{watchful_night}point 1 2 3\nscore\nnext\n1 2\n1 2\nswap 1\nscore\n"
+    for leaving in ["", "quit\n"] {
+      story = transcript("mother --seed 2 --rounds 1", typed + leaving)
+      expect story.lines().filter(line => line.starts_with("Score"))
+        == ["Score: you 0, computer 2."; 4]
+      expect story.ends_with("computer 2.\nYou slip away into the night.\n")
+    }
+  })
+}
+
+test "a match has no score until a role is chosen" with scenarios {
+  with_tool(() => {
+    expect transcript("--rounds 1", "score\nquit\n")
+      == "Will you be the mother or the thief?\n".repeat(2) + "You slip away into the night.\n"
+  })
+}
+
+test "a match's instructions are printed at the start and by help" with scenarios {
+  with_tool(() => {
+    story = transcript("mother --seed 2 --rounds 1", "{watchful_night}point 1 2 3\nhelp\n\nhelp\n")
+    for part in story.split_text("== Night ") {
+      expect part.count("An oviraptor broods") == 1 and part.count("This is a match.") == 1
+    }
+
+    expect story.count("Ready for night 2?") == 2
+    expect story.count("You are the mother.") == 1 and story.count("You are the thief.") == 2
+  })
+}

@@ -11,11 +11,14 @@ const match_rules = """
   If she points at a stone, its egg comes back there. If she misses it, the thief
   keeps the egg and scores one, and she lays a fresh egg. The higher total wins.
   The computer's memory grows after a round you win, and shrinks after one you lose.
+  Type score at any time to see how the finished nights stand.
   """
 
 pub const instructions = "{narration.rules}\n\n{match_rules}"
 
 pub const opening = "{narration.title}\n\n{instructions}"
+
+pub fn help(duel: Duel) -> Text { "{instructions}\n\n{narration.briefing(duel)}" }
 
 pub fn dusk(series: Series, duel: Duel) -> Text {
   "\n== Night {series.night()} of {series.night_count()} ==\n{narration.dusk(duel)}"
