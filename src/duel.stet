@@ -92,13 +92,21 @@ pub proof fn is_never_wrong_unless_it_forgets(duel: Duel, place: Place) {
   prove picture.is_whole_account(duel.memory.held, duel.game.dusk, duel.game.history)
 }
 
+// Whether they agree on all that's fixed at dusk.
+pub spec fn Duel.is_same_night(self, other: Duel) -> Bool {
+  @player == other.player
+    and @seed == other.seed
+    and @memory.limit == other.memory.limit
+    and @game.dusk == other.game.dusk
+    and @game.nest.lost == other.game.nest.lost
+}
+
 // Makes a move for whoever's turn it is. Returns none if there was nothing to see or hear.
 pub fn Duel.play(edit self, move: Move) -> Report? {
   claim if fails { identical(self, old self) }
   claim succeeds == (old @game).allows(move)
   claim if succeeds { (old @game).leads_to(move, @game.hour, @game.phase) }
-  claim @player == old @player and @seed == old @seed and @memory.limit == old @memory.limit
-  claim @game.dusk == old @game.dusk and @game.nest.lost == old @game.nest.lost
+  claim @is_same_night(old self)
 
   // The move that was asked for is made, and both sides learn of it, each as its role perceives it.
   claim if succeeds and result is some(report) {

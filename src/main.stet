@@ -50,6 +50,7 @@ fn make_move(edit duel: Duel, move: Move) {
 
   claim succeeds == (old duel.game).allows(move)
   claim if fails { identical(duel, old duel) }
+  claim duel.is_same_night(old duel)
 
   if duel.play(move) is some(report) { Console.print(narration.tell(report, duel.player)) }
 }
@@ -57,8 +58,10 @@ fn make_move(edit duel: Duel, move: Move) {
 fn print_score(series: Series) { Console.print(series_narration.score_line(series.score())) }
 
 // Keeps asking until the player has made a legal move. A single duel has no series.
-fn take_turn(edit duel: Duel, series: Series?, edit input: io.Reader) {
+fn take_turn(edit duel: Duel, series: read Series?, edit input: io.Reader) {
   require duel.game.phase.mover() == duel.player
+
+  claim duel.is_same_night(old duel)
 
   loop {
     line = ask(edit input, narration.prompt(duel.game))
@@ -86,7 +89,10 @@ fn take_turn(edit duel: Duel, series: Series?, edit input: io.Reader) {
 }
 
 // Plays from dusk until the mother has pointed.
-fn play_night(edit duel: Duel, series: Series?, edit input: io.Reader) -> Accusation {
+fn play_night(edit duel: Duel, series: read Series?, edit input: io.Reader) -> Accusation {
+  claim if succeeds { duel.game.phase == :over(result) }
+  claim duel.is_same_night(old duel)
+
   loop {
     if duel.game.phase is :over(accusation) { return accusation }
     if duel.game.phase is :first_shuffle { Console.print(narration.hour_heading(duel.game.hour)) }

@@ -2,6 +2,7 @@
 import server/scenarios { CommandResult, becomes_true, run_command, start_command }
 import ./careful_player
 import ./careful_reader
+import ./careful_scorer
 import ./drawing
 import ./ring { Place, Shuffle }
 
@@ -319,5 +320,31 @@ test "a match's instructions are printed at the start and by help" with scenario
 
     expect story.count("Ready for night 2?") == 2
     expect story.count("You are the mother.") == 1 and story.count("You are the thief.") == 2
+  })
+}
+
+data Round { looks: [Place; 7], pointed: Place, hours: [ThiefsHour; 7] }
+
+fn Round.typed(self, first_role: Role) -> Text {
+  as_mother = @looks.map(place => "look {place}\n").join("")
+    + "point {narration.numbers(game.uncovered(@pointed))}\nnext\n"
+
+  // The night is over before the last hour's swap or pass would be read.
+  thefts = @hours.map(hour => hour.typed()).join("")
+  as_thief = "{thefts.trim_end().cut_last('\n').0}\nnext\n"
+  if first_role is :mother { as_mother + as_thief } else { as_thief + as_mother }
+}
+
+test "a player who keeps track of a whole match is always right" (
+  role: Role,
+  limit: Limit,
+  seed: Int,
+  rounds: Rounds,
+  moves: [Round; 4],
+) with scenarios {
+  typed = moves[..rounds].map(round => round.typed(role)).join("")
+  with_tool(() => {
+    story = transcript("{role} --memory {limit} --seed={seed} --rounds {rounds}", typed)
+    careful_scorer.expect_true_match(story, role is :mother, limit, seed, rounds)
   })
 }

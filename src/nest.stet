@@ -154,23 +154,113 @@ pub spec fn Nest.has_names_left(self) -> Bool {
   ring.place_count + @lost.size + @stolen.size <= Egg.all.size
 }
 
+// The eggs whose stones weren't pointed at, among the first `count` places.
+pub spec fn Nest.missed_eggs(self, pointed: [Place], count: Int) -> [Egg] {
+  if not (1 <= count <= ring.place_count) { return [] }
+  earlier = @missed_eggs(pointed, count - 1)
+  if @theft_at(count) is some(theft) and not pointed.has(count) {
+    earlier + [theft.egg]
+  } else {
+    earlier
+  }
+}
+
+// Whether this is what should lie at the place once the nest is settled.
+pub spec fn Nest.settles_to(self, pointed: [Place], place: Place, thing: Thing) -> Bool {
+  theft = @theft_at(place) else return thing == @at(place)
+  if pointed.has(place) { return thing == :egg(theft.egg) }
+  thing is :egg(fresh) and Int(fresh) == 12 + @lost.size + @missed_eggs(pointed, place - 1).size
+}
+
 // Puts an egg in place of each stone, and says what became of them, in order of place.
 pub fn Nest.settle(edit self, pointed: [Place]) -> List<Settlement> {
   proved require @has_names_left()
 
-  var settlements = List<Settlement>()
-  for place in ring.places {
-    theft = @theft_at(place) else continue
-    var fresh: Egg? = none
-    if not pointed.has(place) {
-      fresh = Egg.all[ring.place_count + @lost.size]
-      @lost.push(theft.egg)
-    }
+  claim @stolen.is_empty()
 
-    @stolen.retain(egg => egg != theft.egg)
-    @contents.set(place, :egg(fresh else theft.egg))
-    settlements.push(Settlement { place, theft, fresh })
+  // The thief keeps just the eggs whose stones she missed.
+  claim @lost == old @lost + (old self).missed_eggs(pointed, ring.place_count)
+  claim @lost.size - old @lost.size
+    == (old self).stone_places().count(place => not pointed.has(place))
+
+  // An egg stays where it is, one that's found comes back where its stone lay, and each that's
+  // missed gives way to the next fresh one.
+  claim every place: Place { (old self).settles_to(pointed, place, @at(place)) }
+
+  // Each stone is told of, truly and in order.
+  claim result.map(settled => settled.place) == (old self).stone_places()
+  claim every settled in result {
+    (old self).theft_at(settled.place) == settled.theft
+      and (settled.fresh is none) == pointed.has(settled.place)
+      and @at(settled.place) == :egg(settled.fresh else settled.theft.egg)
   }
 
+  var settlements = List<Settlement>()
+  for at, place in ring.places {
+    invariant @has_names_left()
+    invariant @lost == old @lost + (old self).missed_eggs(pointed, at)
+    invariant @lost.size - old @lost.size
+      == ring.places[..at]
+        .filter(other => (old self).at(other) is :stone)
+        .count(other => not pointed.has(other))
+    invariant every other: Place {
+      if other <= at {
+        (old self).settles_to(pointed, other, @at(other))
+      } else {
+        @contents.at(other) == (old @contents).at(other)
+      }
+    }
+
+    invariant settlements.map(settled => settled.place)
+      == ring.places[..at].filter(other => (old self).at(other) is :stone)
+    invariant every settled in settlements {
+      settled.place <= at
+        and (old self).theft_at(settled.place) == settled.theft
+        and (settled.fresh is none) == pointed.has(settled.place)
+        and @at(settled.place) == :egg(settled.fresh else settled.theft.egg)
+    }
+
+    prove place == at + 1
+    if @at(place) is :stone { settlements.push(@settle_stone(place, pointed.has(place))) }
+  }
+
+  prove every item in @contents.items { item is :egg(_) }
   settlements
+}
+
+fn Nest.settle_stone(edit self, place: Place, is_found: Bool) -> Settlement {
+  proved require @at(place) is :stone and @has_names_left()
+
+  claim @has_names_left()
+  claim result.place == place and (old self).theft_at(place) == result.theft
+  claim if is_found {
+    result.fresh is none and @lost == old @lost
+  } else {
+    result.fresh is some(egg)
+      and Int(egg) == 12 + old @lost.size
+      and @lost == old @lost + [result.theft.egg]
+  }
+
+  claim every other: Place {
+    @contents.at(other)
+      == if other == place {
+        Content.egg(result.fresh else result.theft.egg)
+      } else {
+        (old @contents).at(other)
+      }
+  }
+
+  theft = @theft_at(place) else never
+  prove @contents.items.count(item => item is :stone(other) and other.egg == theft.egg) >= 1
+  prove @stolen.count(taken => taken == theft.egg) == 1
+  _ = @stolen.remove(@stolen.find(theft.egg) else never)
+
+  var fresh: Egg? = none
+  if not is_found {
+    fresh = Egg.all[ring.place_count + @lost.size]
+    @lost.push(theft.egg)
+  }
+
+  @contents.set(place, :egg(fresh else theft.egg))
+  Settlement { place, theft, fresh }
 }

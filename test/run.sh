@@ -1,5 +1,5 @@
 #!/bin/sh
-# Plays a whole night in each role through the built program, $PROGRAM.
+# Plays a whole night in each role, and the longest match, through the built program, $PROGRAM.
 set -eu
 
 printf '%s\n' 2 5 8 11 2 5 8 'point 1 2 3' > mother.in
@@ -13,6 +13,17 @@ for role in mother thief; do
     grep -q ' wins' first
     diff first second
   done
+done
+
+for round in 1 2 3 4; do
+  cat mother.in; echo next; cat thief.in; echo
+done > match.in
+
+for memory in 1 7 9223372036854775807; do
+  "$PROGRAM" mother --rounds 4 --memory $memory --seed 9223372036854775807 < match.in > first
+  "$PROGRAM" mother --rounds 4 --memory $memory --seed 9223372036854775807 < match.in > second
+  tail -n 1 first | grep -q ' match.*(seed 9223372036854775807)$'
+  diff first second
 done
 
 # Input that can't be read, as a folder can't, exits with 1.
