@@ -28,6 +28,9 @@ None.
 - When the computer mother finds a new stone, she stops suspecting the other places of its clack.
   If it could have come with either of two clacks, she goes on suspecting the places of both.
 - Stones look alike, so a computer that has lost a shuffle may imagine one stone in two places.
+- A player who is the thief is told what the mother forgets, as she forgets it. A player who is the
+  mother learns what the thief forgot only at dawn.
+- Rotating an arc of two places is a trade.
 - The computer doesn't count the stones, so it may imagine more than three, or suspect places after
   finding all three. It weighs all its suspects alike, so even with 24 memories she may point twice
   for one clack and not at all for another.

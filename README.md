@@ -10,6 +10,7 @@ Build it with `stet build`, and then:
     tmp/main mother
     tmp/main thief --memory 12     # a sharper opponent: the default is 7, and 24 never forgets
     tmp/main thief --seed 7        # the same seed and the same moves give the same duel
+    tmp/main mother --rounds 2     # a match of four nights
 
 ## How to play
 
@@ -29,16 +30,35 @@ Each shuffle, swap or look takes one of the computer's memories. When it's full,
 though the sight of a stone lingers one hour longer. So a thief can move a stone that she has seen,
 and wait for her to forget the move.
 
+## A match
+
+`--rounds N`, from 1 to 4, plays two nights a round, and you change roles every night. Each side
+guards its own nest, which stays as its last dawn left it.
+
+A stone stands for the egg that it replaced, wherever it's shuffled, and even if it's swapped for
+another stone. If the mother points at it, that egg comes back where the stone lies. If she misses
+it, the thief keeps the egg and scores one, and she lays a fresh egg there: M, N, O and onward in
+each nest. Every night is played, and the higher total wins.
+
+The computer starts each night with no memories, and with `--memory` as its limit in round 1. After a
+round in which you scored more, the limit rises by 2, unless it's already 24 or more. After one in
+which you scored less, it falls by 2, but not below 1. Night 1 has the luck of a single duel with
+that seed, and each later night has its own.
+
+Between nights, `next` or an empty line goes on. At any prompt, `score` gives the score for the
+finished nights, and so does leaving.
+
 ## What's proved
 
 The nest and the rules:
 
-- The ring always has twelve places (its type allows no other size). Every egg is either in it or
-  stolen, just once.
+- The ring always has twelve places (its type allows no other size). Every egg ever laid in a nest
+  is either in it or stolen from it, just once.
 - A move is accepted just if the rules above allow it, and then the right turn comes next. A refused
   move changes nothing.
 - The move that's made is the one that was asked for, and a look is of the place named and its two
-  neighbors. The game's account of it is true, and replaying those accounts gives the real nest.
+  neighbors. The game's account of it is true, and replaying those accounts from dusk gives the
+  real nest.
 - A night never has more than three stones, so the mother always has a winning way to point. The
   thief wins just if she misses a stone.
 
@@ -65,6 +85,18 @@ The computer:
   the places that she suspects.
 - Its move is never refused, however little it remembers.
 
+A match:
+
+- The roles alternate, and every night starts with twelve eggs and no stone, in the mother's own nest
+  as it was last settled. A night leaves the other nest alone.
+- A stone stands for the egg, place and hour of the swap that took an egg. Dawn brings back just the
+  eggs whose stones she pointed at, and replaces each of the others with that nest's next letter.
+  The game's account of it is true, and has each stone once, in order of place.
+- Each side's score is the number of eggs that it has kept for good. A night adds one to the thief's
+  for each stone that was missed, and nothing to the mother's.
+- The computer starts every night with no memories, and holds only that night's events. Its limit
+  changes only after a round, and as described above.
+
 Nothing that you type can make the program panic, as long as memory lasts and its output can be
 written. No rule is left to a check at run time.
 
@@ -79,7 +111,10 @@ these are only tested:
   careful player would, and checks the sights, the real nest at dawn and the verdict against them.
   It also checks that, from dusk to dawn, the mother is shown no other kind of line, and that the
   remembered nest and the remarks on it follow from the memories that are marked as held.
+- The course of a match as it's printed: that every night is played, the limit and the nest shown at
+  dusk, the lines for stones and the score, and who is named the winner. A test follows whole matches
+  and works all of those out for itself. Others try `next`, `help`, `score` and leaving.
 - What the computer rules out: that finding a stone clears its other suspects, and that it gives up
   on an egg's place just when it sees the egg elsewhere.
-- Where the computer looks, shuffles and swaps, how well it plays, and that the same seed and moves
-  give the same duel.
+- Where the computer looks, shuffles and swaps, how well it plays, that each night has its own luck,
+  and that the same seed and moves give the same duel or match.
