@@ -1,5 +1,4 @@
 // The real nest: what lies at each place, and which eggs the thief has carried off.
-import arrays
 import ./game { Hour }
 import ./ring { Place, Ring, Shuffle }
 
@@ -98,7 +97,13 @@ pub fn Nest.layout(self) -> Layout {
 
   claim every place: Place { @at(place) == :egg(result.at(place)) }
 
-  Ring { items: arrays.map(@contents.items, item => if item is :egg(egg) { egg } else { never }) }
+  var items = [Egg.a; ring.place_count]
+  for at, item in @contents.items {
+    :egg(egg) = item else never
+    items[at] = egg
+  }
+
+  Ring { items }
 }
 
 pub fn Nest.stone_places(self) -> List<Place> {
