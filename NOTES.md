@@ -1,7 +1,10 @@
 # Notes
 
 ## Open questions
-None.
+- How should `mind` show the computer thief's memory of a swap? The words used at dawn ("the swap of
+  egg K at 3 for a stone") would tell the mother where it was, against rule 6, and no case of the
+  ticket has one. So she's shown "the clack of a stone" for it, even at the question of where the
+  stones are.
 
 ## Rules that must always hold
 1. The ring always has twelve places.
@@ -18,6 +21,9 @@ None.
 10. The computer's move is never refused.
 11. All that the ending says was remembered follows from the memories that it marks as held.
 12. In a match, each side's score is exactly the number of eggs that it has kept for good.
+13. `mind` lists one line for each memory that the computer holds, and none for one that it has
+    dropped or for an earlier night.
+14. Asking `mind` costs nothing: the same seed and moves give the same play, however often it's asked.
 
 ## Other rules
 - The ring is covered for the thief too. A thief that has lost track may swap a stone for a stone,
@@ -29,7 +35,8 @@ None.
   If it could have come with either of two clacks, she goes on suspecting the places of both.
 - Stones look alike, so a computer that has lost a shuffle may imagine one stone in two places.
 - A player who is the thief is told what the mother forgets, as she forgets it. A player who is the
-  mother learns what the thief forgot only at dawn.
+  mother isn't told what the thief forgot until dawn, but can watch it go by asking `mind`.
+- `mind` writes a large limit with commas, as dusk does: "of at most 1,000".
 - Rotating an arc of two places is a trade.
 - The computer doesn't count the stones, so it may imagine more than three, or suspect places after
   finding all three. It weighs all its suspects alike, so even with 24 memories she may point twice
@@ -38,8 +45,8 @@ None.
 - `quit`, or the end of input, abandons the duel or the match with no ending, and exits with 0. A
   wrong option exits with 2, and input that can't be read with 1 and no score. Output that can't be
   written exits with 101 once play is over or left, or at once with 141 if it's a closed pipe.
-- At the question of roles, anything but a role or `quit` just brings the question again, even `help`
-  or `score`. A match hasn't begun until it's answered, so leaving there prints no score.
+- At the question of roles, anything but a role or `quit` just brings the question again, even `help`,
+  `mind` or `score`. A match hasn't begun until it's answered, so leaving there prints no score.
 - Between nights, a line of only spaces counts as empty. `help` there gives the instructions with no
-  role or limit, since the next dusk states those.
+  role or limit, since the next dusk states those, and `mind` just brings the question again.
 - A limit of 23 rises to 25, since only one of 24 or more stays as it is.
