@@ -2,7 +2,7 @@
 import ./game { Move, Phase, Role }
 import ./ring { Place, Shuffle }
 
-pub type Command = move(Move) | help | score | quit
+pub type Command = move(Move) | help | mind | score | quit
 
 pub table Mistake | message: Str {
   unknown         | "That isn't a move. Type help for the rules, or quit to leave."
@@ -31,6 +31,8 @@ pub fn is_quit(line: Str) -> Bool { words_of(line) is ["quit" | "q"] }
 
 pub fn is_help(line: Str) -> Bool { words_of(line) is ["help" | "h" | "?"] }
 
+fn is_mind(line: Str) -> Bool { words_of(line) is ["mind"] }
+
 pub fn is_score(line: Str) -> Bool { words_of(line) is ["score"] }
 
 pub fn is_next(line: Str) -> Bool { line.is_blank() or words_of(line) is ["next"] }
@@ -39,6 +41,7 @@ pub fn is_next(line: Str) -> Bool { line.is_blank() or words_of(line) is ["next"
 pub fn parse(line: Str, phase: Phase) -> Command {
   if is_quit(line) { return :quit }
   if is_help(line) { return :help }
+  if is_mind(line) { return :mind }
   if is_score(line) { return :score }
 
   words = words_of(line)

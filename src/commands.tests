@@ -58,3 +58,9 @@ test "only next, or an empty line, goes on to the next night" {
   expect is_next(each("next", " NEXT ", "", " "))
   expect not is_next(each("n", "next 2", ",", "1"))
 }
+
+test "mind is a word alone, in capitals or not" {
+  phase: Phase = each(:first_shuffle, :second_shuffle, :swapping, :looking, :pointing)
+  expect parse(each("mind", "MIND", " Mind "), phase) == :mind
+  expect parse(each("mind 3", "minds", "m"), phase) fails :unknown
+}

@@ -36,6 +36,9 @@ pub type Duel {
 // memory.
 pub data Report { event: Event, forgotten: Event? }
 
+// What the player learns by asking what the computer remembers.
+pub data Mind { role: Role, limit: Limit, held: List<Event> }
+
 pub fn Duel.new(player: Role, limit: Limit, seed: Int, take laid: Nest = Nest()) -> Duel {
   proved require laid.stolen.is_empty()
 
@@ -90,6 +93,12 @@ pub proof fn is_never_wrong_unless_it_forgets(duel: Duel, place: Place) {
   }
 
   prove picture.is_whole_account(duel.memory.held, duel.game.dusk, duel.game.history)
+}
+
+// The player sees each memory as their own role would, or the thief's would give its swaps away.
+pub fn Duel.mind(self) -> Mind {
+  held = @memory.held.map(event => @player.perceive(event))
+  Mind { role: @player.opponent(), limit: @memory.limit, held }
 }
 
 // Whether they agree on all that's fixed at dusk.

@@ -73,6 +73,7 @@ fn take_turn(edit duel: Duel, series: read Series?, edit input: io.Reader) {
     match command {
       :help if series is none => Console.print(narration.help(duel))
       :help => Console.print(series_narration.help(duel))
+      :mind => Console.print(narration.tell_mind(duel.mind()))
       :score if series is some(so_far) => print_score(so_far)
       :score => Console.print(commands.Mistake.unknown.message)
       :quit => fail Left {}

@@ -1,5 +1,6 @@
 // These tests run the real main on a simulated machine.
 import server/scenarios { CommandResult, becomes_true, run_command, start_command }
+import ./careful_asker
 import ./careful_player
 import ./careful_reader
 import ./careful_scorer
@@ -164,7 +165,7 @@ test "leaving before dawn shows no ending" with scenarios {
   })
 }
 
-// This was printed before there were matches.
+// This was printed before there were matches, apart from the instructions' line about mind.
 const golden_duel: [u8] = embed "golden/duel.txt"
 
 test "a single duel prints just what it always has, and has no score" with scenarios {
@@ -346,5 +347,153 @@ test "a player who keeps track of a whole match is always right" (
   with_tool(() => {
     story = transcript("{role} --memory {limit} --seed={seed} --rounds {rounds}", typed)
     careful_scorer.expect_true_match(story, role is :mother, limit, seed, rounds)
+  })
+}
+
+const first_question = "Your first shuffle? (rotate A B, or trade A B)"
+
+// Leaves off the farewell, and the score that comes with it in a match.
+fn until_leaving(story: Str) -> Text {
+  played = story.strip_suffix("\nYou slip away into the night.\n") else panic("no farewell")
+  (earlier, some(last)) = played.cut_last('\n') else return played
+  if last.starts_with("Score: ") { earlier } else { played }
+}
+
+// Returns what's printed in answer to the line, once all the rest has been typed.
+fn answer_to(line: Str, arguments: Str, typed: Str) -> Text {
+  earlier = until_leaving(transcript(arguments, typed))
+  later = until_leaving(transcript(arguments, "{typed}{line}\n"))
+  later.strip_prefix("{earlier}\n") else panic("the runs began differently")
+}
+
+test "mind lists the mother's memories as she gains them" with scenarios {
+  with_tool(() => {
+    expect answer_to("mind", "thief --seed 7", "")
+      == "The mother holds no memories.\n{first_question}"
+    expect answer_to("MIND", "thief --seed 7", "mind\nrotate 1 4\n") == """
+      The mother holds 1 memory, of at most 7:
+        hour 1: the rotation from 1 to 4
+      Your second shuffle? (rotate A B, or trade A B)
+      """
+    typed = "mind\nrotate 1 4\nMIND\nrotate 7 10\nswap 2\n"
+    expect answer_to("mind", "thief --seed 7", typed) == """
+      The mother holds 4 memories, of at most 7:
+        hour 1: the rotation from 1 to 4
+        hour 1: the rotation from 7 to 10
+        hour 1: the clack of a stone
+        hour 1: the sight of egg H at 7, egg I at 8, egg J at 9
+      {first_question}
+      """
+  })
+}
+
+test "mind shows the sight of a stone outlasting later shuffles" with scenarios {
+  shuffles = "rotate 1 4\nrotate 7 10\n"
+  typed = "{shuffles}swap 2\n{shuffles}{shuffles}swap 2\n"
+  with_tool(() => {
+    expect answer_to("mind", "thief --seed 7 --memory 3", typed) == """
+      The mother holds 3 memories, of at most 3:
+        hour 2: the sight of egg L at 12, a stone at 1, egg D at 2
+        hour 3: the clack of a stone
+        hour 3: the sight of egg G at 8, egg H at 9, egg I at 10
+      {first_question}
+      """
+  })
+}
+
+test "mind lists the thief's memories, from the first question to the last" with scenarios {
+  with_tool(() => {
+    expect answer_to("mind 3", "mother --seed 2", "") == """
+      That isn't a move. Type help for the rules, or quit to leave.
+      Where do you lift yourself? (look N)
+      """
+    expect answer_to("mind", "mother --seed 2", "mind 3\n") == """
+      The thief holds 2 memories, of at most 7:
+        hour 1: the rotation from 9 to 6
+        hour 1: the rotation from 11 to 2
+      Where do you lift yourself? (look N)
+      """
+    expect answer_to("mind", "mother --seed 2 --memory 1", watchful_night) == """
+      The thief holds 1 memory, of at most 1:
+        hour 7: the sight of a stone at 10, a stone at 11, egg J at 12
+      The sun is rising. Where are the stones? (point A B C)
+      """
+  })
+}
+
+test "mind shows the mother only a clack for each swap that the thief remembers" with scenarios {
+  with_tool(() => {
+    answer = answer_to("mind", "mother --seed 2 --memory 1000", watchful_night)
+    expect answer.starts_with("The thief holds 24 memories, of at most 1,000:\n")
+    expect answer.count("\n  hour ") == 24 and not answer.contains("swap")
+    expect answer.lines().filter(line => line.contains("clack")).join("\n")
+      == [2, 4, 6].map(hour => "  hour {hour}: the clack of a stone").join("\n")
+  })
+}
+
+test "mind has nothing to say outside a night, or of an earlier one" with scenarios {
+  with_tool(() => {
+    expect answer_to("mind", "--rounds 1", "") == "Will you be the mother or the thief?"
+
+    arguments = "mother --seed 2 --rounds 1"
+    night = "{watchful_night}point 1 2 3\n"
+    expect answer_to("mind", arguments, night) == "Ready for night 2? (next)"
+    expect answer_to("mind", arguments, "{night}mind\nnext\n")
+      == "The mother holds no memories.\n{first_question}"
+    expect answer_to("mind", arguments, "{night}mind\nnext\nmind\ntrade 12 1\n") == """
+      The mother holds 1 memory, of at most 7:
+        hour 1: the trade of 12 and 1
+      Your second shuffle? (rotate A B, or trade A B)
+      """
+  })
+}
+
+test "mind gives tonight's limit" with scenarios {
+  round = "{watchful_night}point 1 2 3\nnext\n{idle_night}next\n"
+  with_tool(() => {
+    expect answer_to("mind", "mother --seed 2 --rounds 2", round)
+      .starts_with("The thief holds 3 memories, of at most 5:\n")
+  })
+}
+
+test "the instructions mention mind wherever they're printed" with scenarios {
+  mention = "help or quit.\nType mind to see what the computer remembers just now.\n\n"
+  with_tool(() => {
+    expect transcript("thief", "help\n").count(mention) == 2
+
+    typed = "help\n{watchful_night}point 1 2 3\nhelp\n"
+    expect transcript("mother --rounds 1", typed).count(mention) == 3
+  })
+}
+
+// Plays twice, the second time with mind typed twice before every line.
+fn expect_true_and_free_answers(arguments: Str, typed: Str) {
+  curious = typed.lines().map(line => "mind\nmind\n{line}\n").join("")
+  plain = transcript(arguments, typed)
+  expect not plain.contains("You slip away")
+  expect transcript(arguments, curious) == careful_asker.with_answers(plain, 2)
+}
+
+test "asking before every move of a duel changes nothing else" with scenarios {
+  limit = each(1..=25)
+  with_tool(() => {
+    expect_true_and_free_answers("thief --seed 7 --memory {limit}", greedy_night)
+    expect_true_and_free_answers(
+      "mother --seed 2 --memory {limit}",
+      "{watchful_night}point 1 2 3\n",
+    )
+  })
+}
+
+test "throughout a match, mind says just what a careful player could work out, and costs nothing" (
+  role: Role,
+  limit: Limit,
+  seed: Int,
+  rounds: Rounds,
+  moves: [Round; 4],
+) with scenarios {
+  typed = moves[..rounds].map(round => round.typed(role)).join("")
+  with_tool(() => {
+    expect_true_and_free_answers("{role} --memory {limit} --seed={seed} --rounds {rounds}", typed)
   })
 }

@@ -1,6 +1,6 @@
 // What the player is told during the night.
 import ./drawing
-import ./duel { Duel, Report }
+import ./duel { Duel, Mind, Report }
 import ./game { Action, Game, Hour, Refusal, Role, Sight }
 import ./nest { Thing }
 import ./ring { Place, Shuffle }
@@ -23,6 +23,7 @@ pub const rules = """
          point 2 5 9
 
   The numbers alone will do for any move. You can also type help or quit.
+  Type mind to see what the computer remembers just now.
   """
 
 pub const role_question = "Will you be the mother or the thief?"
@@ -142,4 +143,13 @@ fn tell_look(sights: [Sight], player: Role) -> Text {
   })
 
   "\n{face.join("\n")}\n\n{sees} {sightings(sights)}."
+}
+
+// Like `tell`, this isn't given the Duel.
+pub fn tell_mind(mind: Mind) -> Text {
+  if mind.held.is_empty() { return "The {mind.role} holds no memories." }
+
+  limit = mind.limit.with_commas()
+  lines = mind.held.map(event => "  hour {event.hour}: {summary(event.action)}")
+  "The {mind.role} holds {memories(mind.held.size)}, of at most {limit}:\n{lines.join("\n")}"
 }

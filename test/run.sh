@@ -26,6 +26,16 @@ for memory in 1 7 9223372036854775807; do
   diff first second
 done
 
+# Asking a thousand times before each move of that match changes neither its dawns nor its result.
+awk '{ for (i = 0; i < 1000; i++) print "mind"; print }' match.in > curious.in
+"$PROGRAM" mother --rounds 4 --memory 24 --seed 7 < match.in > plain
+"$PROGRAM" mother --rounds 4 --memory 24 --seed 7 < curious.in > curious
+test "$(grep -c '^The thief holds 24 memories, of at most 24:$' curious)" -ge 1000
+for story in plain curious; do
+  grep -E '^(  HELD|  forgot|Egg|Score)|seed' $story > $story.dawns
+done
+diff plain.dawns curious.dawns
+
 # Input that can't be read, as a folder can't, exits with 1.
 code=0
 "$PROGRAM" mother < . > /dev/null 2> complaint || code=$?

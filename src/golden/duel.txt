@@ -15,6 +15,7 @@ At dawn she points at three places. If she misses any stone, the thief wins.
        point 2 5 9
 
 The numbers alone will do for any move. You can also type help or quit.
+Type mind to see what the computer remembers just now.
 
 You are the mother. The thief holds at most 7 memories.
 Each shuffle, swap or look takes one. Old ones fade first, but stones linger.
