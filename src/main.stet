@@ -45,8 +45,11 @@ fn ask_role(edit input: io.Reader) -> Role {
 }
 
 fn make_move(edit duel: Duel, move: Move) {
-  // Nothing but its own choice is ever played for the computer.
-  proved require if duel.is_computers_turn() { move == duel.computer_move() }
+  // Nothing but its own choice is ever played for the computer. `computer_move` is proved to end
+  // without a panic, but a bare call here would have every claim that rests on this one assume so.
+  proved require if duel.is_computers_turn() and duel.computer_move() returns chosen {
+    move == chosen
+  }
 
   claim succeeds == (old duel.game).allows(move)
   claim if fails { identical(duel, old duel) }
