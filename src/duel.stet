@@ -97,6 +97,25 @@ pub proof fn is_never_wrong_unless_it_forgets(duel: Duel, place: Place) {
 
 // The player sees each memory as their own role would, or the thief's would give its swaps away.
 pub fn Duel.mind(self) -> Mind {
+  claim result.role != @player and result.limit == @memory.limit
+
+  // It has just the memories that are held, in order, and only a swap is disguised, as its clack.
+  claim result.held.size == @memory.held.size
+  claim every at, event in @memory.held {
+    result.held[at]
+      == if event.action is :swapped(_) {
+        Event { hour: event.hour, action: :clacked }
+      } else {
+        event
+      }
+  }
+
+  // It gives no secret away. Each is an event of tonight, as the mother herself perceived it.
+  claim every shown in result.held { shown.action is not :swapped(_) }
+  claim every shown in result.held {
+    any event in @game.history { shown == Role.mother.perceive(event) }
+  }
+
   held = @memory.held.map(event => @player.perceive(event))
   Mind { role: @player.opponent(), limit: @memory.limit, held }
 }

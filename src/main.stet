@@ -66,6 +66,13 @@ fn take_turn(edit duel: Duel, series: read Series?, edit input: io.Reader) {
 
   claim duel.is_same_night(old duel)
 
+  // Asking costs nothing. Only a move that was typed is tried, on the duel as the turn found it.
+  claim before make_move(tried_on, move) {
+    identical(tried_on, old duel) and last commands.parse returned :move(typed) and typed == move
+  }
+
+  claim if succeeds { make_move returned _ } else { identical(duel, old duel) }
+
   loop {
     line = ask(edit input, narration.prompt(duel.game))
     command = commands.parse(line, duel.game.phase) catch mistake {
