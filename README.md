@@ -30,6 +30,15 @@ Each shuffle, swap or look takes one of the computer's memories. When it's full,
 though the sight of a stone lingers one hour longer. So a thief can move a stone that she has seen,
 and wait for her to forget the move.
 
+At any prompt of a night, `mind` lists what the computer remembers just then, and costs nothing:
+
+    The mother holds 3 memories, of at most 3:
+      hour 2: the sight of egg L at 12, a stone at 1, egg D at 2
+      hour 3: the clack of a stone
+      hour 3: the sight of egg G at 8, egg H at 9, egg I at 10
+
+The computer thief remembers where it swapped, but `mind` shows the mother only the clack.
+
 ## A match
 
 `--rounds N`, from 1 to 4, plays two nights a round, and you change roles every night. Each side
@@ -68,6 +77,11 @@ What each side learns:
   except that the mother gets only a clack for a swap. No report to her says where a swap was, and
   no memory of hers does.
 - The report to a player who is the thief names just the memory that the mother has dropped.
+- The list for `mind` has one entry for each memory that the computer holds, in order, and nothing
+  else, along with the computer's role and limit. Each is an event of that night as the mother
+  perceived it, so none says where a swap was.
+- Asking costs nothing: whatever you type first, your move is tried on the duel just as your turn
+  found it, and only a line that's read as a move ends your turn, unless you leave.
 
 The computer:
 
@@ -98,7 +112,8 @@ A match:
   changes only after a round, and as described above.
 
 Nothing that you type can make the program panic, as long as memory lasts and its output can be
-written. No rule is left to a check at run time.
+written. No rule is left to a check at run time. No claim assumes that the code it calls returns,
+though the proofs do rely on the claims of Stet's own libraries.
 
 ## What's only tested
 
@@ -106,11 +121,13 @@ The proofs begin once a line has been read as a move, and end at the report that
 these are only tested:
 
 - Reading the options and what you type, including which two places make a rotation or a trade, that
-  a mistyped line costs nothing, and the exit codes.
+  `mind` or a mistyped line isn't read as a move, and the exit codes.
 - All that's printed, including the ending. In both roles, a test follows the printed lines as a
   careful player would, and checks the sights, the real nest at dawn and the verdict against them.
   It also checks that, from dusk to dawn, the mother is shown no other kind of line, and that the
   remembered nest and the remarks on it follow from the memories that are marked as held.
+- The lines that `mind` prints. A test asks at every prompt of whole duels and matches, works out each
+  answer from what the player has been told, and checks that nothing else that's printed changes.
 - The course of a match as it's printed: that every night is played, the limit and the nest shown at
   dusk, the lines for stones and the score, and who is named the winner. A test follows whole matches
   and works all of those out for itself. Others try `next`, `help`, `score` and leaving.
