@@ -63,75 +63,83 @@ The nest and the rules:
 
 - The ring always has twelve places (its type allows no other size). Every egg ever laid in a nest
   is either in it or stolen from it, just once.
-- A move is accepted just if the rules above allow it, and then the right turn comes next. A refused
-  move changes nothing.
+- A move that the rules above allow is accepted, and the right turn comes next. Any other move is
+  refused, and changes nothing.
 - The move that's made is the one that was asked for, and a look is of the place named and its two
-  neighbors. The game's account of it is true, and replaying those accounts from dusk gives the
-  real nest.
+  neighbors. Each move is recorded truly, so replaying the record from dusk gives the real nest.
 - A night never has more than three stones, so the mother always has a winning way to point. The
-  thief wins just if she misses a stone.
+  thief wins if she misses a stone, and otherwise she does.
 
 What each side learns:
 
 - Every shuffle, swap and look reaches both the computer's memory and the player's report, unchanged,
   except that the mother gets only a clack for a swap. No report to her says where a swap was, and
   no memory of hers does.
-- The report to a player who is the thief names just the memory that the mother has dropped.
-- The list for `mind` has one entry for each memory that the computer holds, in order, and nothing
-  else, along with the computer's role and limit. Each is an event of that night as the mother
-  perceived it, so none says where a swap was.
-- Asking costs nothing: whatever you type first, your move is tried on the duel just as your turn
-  found it, and only a line that's read as a move ends your turn, unless you leave.
+- When you're the thief, each report says exactly which memory she has just dropped, if any.
+- `mind` gives the computer's role and limit, and lists just the memories that it holds, in order.
+  They're all from that night, and none says where a swap was.
+- Asking costs nothing. On your turn, nothing changes until you make a legal move or leave.
 
 The computer:
 
-- It never holds more memories than its limit. It drops one only when it's full, and then the oldest,
-  except that seeing or leaving a stone outlasts whatever else it holds from that hour and the next.
-  With room for 24, it drops none.
+- It never holds more memories than its limit, and drops one only when it's full. With room for 24,
+  it drops none.
+- The oldest memory goes first, except that seeing or leaving a stone outlasts the other kinds of
+  memory that it holds from that hour and the next.
 - It never acts on a dropped memory, or on the real nest: its move depends only on the memories that
-  it holds, the turn and the seed. Nothing enters its memory but what has just happened.
+  it holds, the turn and that night's luck. Nothing enters its memory but what has just happened.
 - If it has forgotten nothing, it's wrong about no place that it's sure of, and each stone is in a
   place where it remembers or suspects one. As the thief, it then knows just where the stones are.
-- Whatever it has forgotten, it imagines stones just where the sights and shuffles that it holds put
-  them, and an egg only where they put that egg. It suspects only what it remembers being shuffled
-  in the hour of a clack, and doesn't remember seeing since.
-- At dawn she points first at the stones that she imagines, the most lately seen leading, and then at
-  the places that she suspects.
+- However much it has forgotten, it makes nothing up. It imagines a stone or an egg only where its
+  memories put it, and leaves out no stone that they show. It suspects only what it remembers being
+  shuffled in the hour of a clack, and doesn't remember seeing since.
+- As the mother, it points first at the stones that it imagines, starting with the most recently
+  seen, and then at the places that it suspects.
 - Its move is never refused, however little it remembers.
 
-A match:
+A match, one dusk or dawn at a time (joining them into a whole match is only tested):
 
 - The roles alternate, and every night starts with twelve eggs and no stone, in the mother's own nest
   as it was last settled. A night leaves the other nest alone.
-- A stone stands for the egg, place and hour of the swap that took an egg. Dawn brings back just the
-  eggs whose stones she pointed at, and replaces each of the others with that nest's next letter.
-  The game's account of it is true, and has each stone once, in order of place.
+- A stone always stands for the egg that it replaced, and for where and when that egg was taken.
+- Dawn brings back just the eggs whose stones she pointed at, and replaces each of the others with a
+  fresh egg that has that nest's next letter.
 - Each side's score is the number of eggs that it has kept for good. A night adds one to the thief's
   for each stone that was missed, and nothing to the mother's.
 - The computer starts every night with no memories, and holds only that night's events. Its limit
   changes only after a round, and as described above.
 
 Nothing that you type can make the program panic, as long as memory lasts and its output can be
-written. No rule is left to a check at run time. No claim assumes that the code it calls returns,
-though the proofs do rely on the claims of Stet's own libraries.
+written. No rule is left to a check at run time. The proofs rely on the claims of Stet's own libraries.
+
+The computer is proved always to finish choosing its move. That the rest of the program never hangs
+is only tested.
 
 ## What's only tested
 
-The proofs begin once a line has been read as a move, and end at the report that's to be printed. So
-these are only tested:
+The proofs begin once a line has been read as a move, and end at the report that's to be printed.
+These are only tested:
 
 - Reading the options and what you type, including which two places make a rotation or a trade, that
   `mind` or a mistyped line isn't read as a move, and the exit codes.
+- That play starts with the role, limit and seed that you chose, and that you're asked for each of
+  your moves.
 - All that's printed, including the ending. In both roles, a test follows the printed lines as a
   careful player would, and checks the sights, the real nest at dawn and the verdict against them.
   It also checks that, from dusk to dawn, the mother is shown no other kind of line, and that the
   remembered nest and the remarks on it follow from the memories that are marked as held.
 - The lines that `mind` prints. A test asks at every prompt of whole duels and matches, works out each
   answer from what the player has been told, and checks that nothing else that's printed changes.
-- The course of a match as it's printed: that every night is played, the limit and the nest shown at
-  dusk, the lines for stones and the score, and who is named the winner. A test follows whole matches
-  and works all of those out for itself. Others try `next`, `help`, `score` and leaving.
+- The course of a match: that every night is played, and starts with the nests, score and limit that
+  the last one left. Also that dawn tells truly what became of each stone, and who is named the
+  winner. A test follows whole matches and works all of those out for itself. Others try `next`,
+  `help`, `score` and leaving.
+- That a computer that has forgotten something still makes use of the eggs and clacks that it
+  remembers.
 - What the computer rules out: that finding a stone clears its other suspects, and that it gives up
   on an egg's place just when it sees the egg elsewhere.
 - Where the computer looks, shuffles and swaps, how well it plays, that each night has its own luck,
   and that the same seed and moves give the same duel or match.
+
+Neither proved nor tested: that a later night's luck owes nothing to earlier play. The code makes it
+from just the seed and the night's number.
