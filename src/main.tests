@@ -497,3 +497,53 @@ test "throughout a match, mind says just what a careful player could work out, a
     expect_true_and_free_answers("{role} --memory {limit} --seed={seed} --rounds {rounds}", typed)
   })
 }
+
+// A slash separates the typed lines.
+fn transcript_of_moves(arguments: Str, moves: Str) -> Text {
+  transcript(arguments, "{moves.replace(" / ", "\n")}\n")
+}
+
+fn places_pointed_at(story: Str) -> List<Int> {
+  story.lines()
+    .filter(line => line.starts_with("She points at "))
+    .map(line => careful_player.numbers_in(line)[0])
+}
+
+test "a mother who has forgotten nothing points at the only place left for a clack" with scenarios {
+  moves = "8 5 / 5 2 / pass / 8 11 / 7 10 / 7 / 11 2 / 5 8 / 11 8 / 12 3 / 8 / 11 2 / 6 9 / "
+    + "5 8 / 1 4 / 4 / 10 7 / 7 4"
+  with_tool(() => {
+    pointed = places_pointed_at(transcript_of_moves("thief --seed 3 --memory 24", moves))
+    expect pointed[0] == 10
+    expect pointed.sorted() is [5 | 6, 7, 10]
+  })
+}
+
+test "a mother who has forgotten nothing points at suspects that can be stones together"
+    with scenarios {
+  moves = "7 10 / 11 2 / pass / 9 6 / 1 10 / 11 / 7 10 / 11 8 / 3 12 / 7 4 / 7 / 2 5 / 5 8 / "
+    + "2 11 / 8 11 / 9 / 9 12 / 4 1"
+  with_tool(() => {
+    pointed = places_pointed_at(transcript_of_moves("thief --seed 447 --memory 24", moves))
+    expect pointed.sorted() is [3, 6, 7] | [6, 7, 12]
+  })
+}
+
+test "a mother who has forgotten nothing allows for a stone swapped for a stone" with scenarios {
+  moves = "6 9 / 1 10 / pass / 2 11 / 5 2 / 11 / 8 11 / 7 10 / 1 10 / 2 5 / 4 / 7 4 / 1 4 / "
+    + "8 11 / 1 4 / 8 / 1 4 / 9 6"
+  with_tool(() => {
+    night = transcript_of_moves("thief --seed 3859 --memory 24", moves)
+    expect places_pointed_at(night).sorted() is [5, 9, 10 | 11]
+    expect night.contains("Eggs stolen: B D. Stones missed: none.\nThe mother wins.")
+  })
+}
+
+test "a mother who has forgotten a shuffle may imagine four stones, and lose" with scenarios {
+  hours = ["pass / ", "12 / ", "", "3 / ", "", "8 / "].map(swap => "12 3 / 6 8 / {swap}")
+  with_tool(() => {
+    night = transcript_of_moves("thief --seed 7", "{hours.join("")}12 3 / 6 8")
+    expect places_pointed_at(night) == [3, 7, 1]
+    expect night.contains("Stones missed: at 12.\nThe thief wins.")
+  })
+}
