@@ -24,6 +24,8 @@
 13. `mind` lists one line for each memory that the computer holds, and none for one that it has
     dropped or for an earlier night.
 14. Asking `mind` costs nothing: the same seed and moves give the same play, however often it's asked.
+15. A mother who has forgotten nothing never points at three places that can't win, given what she has
+    seen and heard.
 
 ## Other rules
 - The ring is covered for the thief too. A thief that has lost track may swap a stone for a stone,

@@ -2,7 +2,9 @@
 // it has no way to see the real nest or anything that it has dropped.
 import random { Rng }
 import ./game { Accusation, Event, Hour, Move, Phase }
+import ./nest { Layout }
 import ./picture { Belief, Picture }
+import ./replay
 import ./ring { Place, Shuffle }
 
 const ideas_per_shuffle = 4
@@ -21,6 +23,16 @@ pub spec fn follows_picture(accusation: Accusation, imagined: Picture) -> Bool {
   every place: Place {
     accusation.has(place)
       or every pointed in accusation { not comes_before(imagined.at(place), imagined.at(pointed)) }
+  }
+}
+
+// Whether the night could have gone in some way that fits all of these memories, and leaves no stone
+// anywhere else.
+pub spec fn could_win(accusation: Accusation, memories: [Event], dusk: Layout) -> Bool {
+  any history: List<Event> {
+    picture.is_whole_account(memories, dusk, history) and every place: Place {
+      accusation.has(place) or replay.lying_at(dusk, history, place) is :egg(_)
+    }
   }
 }
 

@@ -63,6 +63,11 @@ pub fn Duel.computer_move(self) -> Move {
     computer.follows_picture(accusation, imagined)
   }
 
+  // If she has forgotten nothing, she never points at three places that can't win.
+  claim if result is :point(accusation) and @memory.held.size == @game.history.size {
+    computer.could_win(accusation, @memory.held, @game.dusk)
+  }
+
   computer.choose(@memory.held, @game.hour, @game.phase, @seed)
 }
 

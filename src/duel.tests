@@ -1,4 +1,5 @@
 import random { Rng }
+import ./game { Accusation }
 import ./picture
 import ./ring { Shuffle }
 import ./sample_events { clacked, shuffled, swapped }
@@ -58,11 +59,16 @@ fn drawn_move(night: Game, edit dice: Rng) -> Move {
   }
 }
 
+// Her looks are drawn too, which leaves her far more suspects than her own would.
+fn drawn_night(limit: Limit, seed: Int) -> Duel {
+  var duel = Duel(:thief, limit, seed), dice = random.new(seed)
+  while duel.game.phase is not :pointing { _ = duel.play(drawn_move(duel.game, edit dice)) }
+  duel
+}
+
 test "a mother that forgets nothing is never wrong, and suspects each stone that she hasn't seen" {
   for seed in 0..500 {
-    var duel = Duel(:thief, 24, seed), dice = random.new(seed)
-    while duel.game.phase is not :pointing { _ = duel.play(drawn_move(duel.game, edit dice)) }
-
+    duel = drawn_night(24, seed)
     imagined = picture.imagine(duel.memory.held)
     for place in ring.places {
       belief = imagined.at(place)
@@ -70,5 +76,35 @@ test "a mother that forgets nothing is never wrong, and suspects each stone that
       if belief.is_in_doubt() { continue }
       if belief.thing() is some(thing) { expect thing == real } else { expect real is :egg(_) }
     }
+  }
+}
+
+// Plays on from this game through the rest of what she has felt, heard and seen, trying every swap
+// for each clack. Returns whether any of those nights matches it all, and lets her win.
+fn wins_some_night(night: Game, rest: [Event], accusation: Accusation) -> Bool {
+  next = rest.first() else return night.winner(accusation) is :mother
+  moves: List<Move> = match next.action {
+    :shuffled(shuffle) => [:shuffle(shuffle)]
+    :clacked | :swapped(_) => night.swappable_places().map(place => Move.swap(place))
+    :looked(sights) => [:look(sights[1].place)]
+  }
+
+  for move in moves {
+    var later = copy night
+    if later.phase is :swapping and move is :look(_) { _ = later.play(:pass) }
+    event = later.play(move) else panic("each of these moves has an event")
+    if Role.mother.perceive(event) == next and wins_some_night(later, rest[1..], accusation) {
+      return true
+    }
+  }
+
+  false
+}
+
+test "a mother that forgets nothing points at three places that can win" {
+  for seed in 0..300 {
+    duel = drawn_night(24, seed)
+    :point(accusation) = duel.computer_move() else panic("it's dawn")
+    expect wins_some_night(Game(), duel.memory.held, accusation)
   }
 }
