@@ -40,9 +40,10 @@
   mother isn't told what the thief forgot until dawn, but can watch it go by asking `mind`.
 - `mind` writes a large limit with commas, as dusk does: "of at most 1,000".
 - Rotating an arc of two places is a trade.
-- The computer doesn't count the stones, so it may imagine more than three, or suspect places after
-  finding all three. It weighs all its suspects alike, so even with 24 memories she may point twice
-  for one clack and not at all for another.
+- The remembered nest doesn't count the stones, so it may show more than three, or suspect places
+  after all three are found.
+- At any limit, she points at suspects that could win if her held memories were the whole night. Luck
+  chooses among those, with no regard to the odds, or among all her suspects if none could win.
 - A typed line has no longest length.
 - `quit`, or the end of input, abandons the duel or the match with no ending, and exits with 0. A
   wrong option exits with 2, and input that can't be read with 1 and no score. Output that can't be

@@ -95,6 +95,8 @@ The computer:
   shuffled in the hour of a clack, and doesn't remember seeing since.
 - As the mother, it points first at the stones that it imagines, starting with the most recently
   seen, and then at the places that it suspects.
+- If she has forgotten nothing, her three places can win: the swaps could have been made in a way that
+  fits every shuffle, clack and sight, and leaves no stone anywhere else. She may still guess wrong.
 - Its move is never refused, however little it remembers.
 
 A match, one dusk or dawn at a time (joining them into a whole match is only tested):

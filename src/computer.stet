@@ -1,6 +1,9 @@
 // How the computer plays either role. It's given its memories and the turn, and never the Game, so
 // it has no way to see the real nest or anything that it has dropped.
+part proofs/computer
+
 import random { Rng }
+import ./deduction { Stones }
 import ./game { Accusation, Event, Hour, Move, Phase }
 import ./nest { Layout }
 import ./picture { Belief, Picture }
@@ -26,12 +29,26 @@ pub spec fn follows_picture(accusation: Accusation, imagined: Picture) -> Bool {
   }
 }
 
-// Whether the night could have gone in some way that fits all of these memories, and leaves no stone
-// anywhere else.
+// Whether the night leaves no stone anywhere else.
+pub spec fn wins(accusation: Accusation, dusk: Layout, history: [Event]) -> Bool {
+  every place: Place {
+    accusation.has(place) or replay.lying_at(dusk, history, place) is :egg(_)
+  }
+}
+
+// Whether the night could have gone in some way that fits all of these memories, and lets her win.
 pub spec fn could_win(accusation: Accusation, memories: [Event], dusk: Layout) -> Bool {
   any history: List<Event> {
-    picture.is_whole_account(memories, dusk, history) and every place: Place {
-      accusation.has(place) or replay.lying_at(dusk, history, place) is :egg(_)
+    picture.is_whole_account(memories, dusk, history) and wins(accusation, dusk, history)
+  }
+}
+
+// Whether it could win, provided that nothing is missing from her memories and three places are
+// enough for the stones.
+pub spec fn is_hopeful(accusation: Accusation, memories: [Event]) -> Bool {
+  every dusk: Layout, history: List<Event>, winning: Accusation {
+    if deduction.is_her_account(memories, dusk, history) and wins(winning, dusk, history) {
+      could_win(accusation, memories, dusk)
     }
   }
 }
@@ -55,6 +72,9 @@ pub fn choose(memories: [Event], hour: Hour, phase: Phase, seed: Int) -> Move {
   claim if result is :point(accusation) and picture.imagine(memories) returns imagined {
     follows_picture(accusation, imagined)
   }
+
+  // If she has forgotten nothing, her places can win.
+  claim if result is :point(accusation) { is_hopeful(accusation, memories) }
 
   var dice = dice_for_turn(seed, hour, phase)
   match phase {
@@ -108,13 +128,76 @@ fn doubt(belief: Belief) -> Int {
   if belief.is_in_doubt() { 6 } else if belief.glimpse is none { 2 } else { 0 }
 }
 
+// She takes the first choice of suspects that can win. If she has forgotten so much that none can,
+// she goes by her ranking alone.
 fn choose_accusation(memories: [Event], edit dice: Rng) -> Accusation {
+  claim result[0] != result[1] and result[1] != result[2] and result[0] != result[2]
   claim if picture.imagine(memories) returns recalled { follows_picture(result, recalled) }
+  claim is_hopeful(result, memories)
 
   imagined = picture.imagine(memories)
-  suspects = best_first(ring.places, edit dice, place => suspicion(imagined.at(place)))
-  prove every place: Place { suspects.has(place) } by { prove ring.places[place - 1] == place }
-  [suspects[0], suspects[1], suspects[2]]
+  ranked = best_first(ring.places, edit dice, place => suspicion(imagined.at(place)))
+  prove every place: Place { ranked.has(place) } by { prove ring.places[place - 1] == place }
+  prove is_ranking(ranked, imagined)
+  best = [ranked[0], ranked[1], ranked[2]]
+  choices = triples(ranked).filter(choice => may_replace(choice, best, imagined))
+  possible = deduction.possible_stones(memories)
+
+  // If she has forgotten nothing, the real stones are among the possible, and a choice finds them.
+  prove every dusk: Layout, history: List<Event>, winning: Accusation {
+    if deduction.is_her_account(memories, dusk, history) and wins(winning, dusk, history) {
+      any choice in choices {
+        any stones in possible { finds_all(choice, stones) }
+      }
+    }
+  } by {
+    prove picture.is_whole_account(memories, dusk, history)
+    prove every stones in possible {
+      if deduction.are_left_by(stones, dusk, history) {
+        any choice in choices { finds_all(choice, stones) }
+      }
+    } by {
+      prove choices.has(choice_for(stones, ranked, imagined, winning))
+    }
+  }
+
+  chosen =
+    choices.first_where(choice => possible.any(stones => finds_all(choice, stones))) else best
+  proof keeps_to_picture(chosen, ranked, imagined)
+  prove every dusk: Layout, stones: Stones {
+    if deduction.could_be_left(stones, memories, dusk) and finds_all(chosen, stones) {
+      could_win(chosen, memories, dusk)
+    }
+  }
+
+  chosen
+}
+
+// Lists every way to take three of the places, with those that come earlier tried first.
+fn triples(places: [Place]) -> List<Accusation> {
+  claim every triple: Accusation {
+    if places.has(triple[0]) and places.has(triple[1]) and places.has(triple[2]) {
+      result.has(triple)
+    }
+  }
+
+  places.flat_map(a => places.flat_map(b => places.map(c => [a, b, c])))
+}
+
+// One suspect is as good as another, but the rest of her ranking stands.
+fn may_replace(choice: Accusation, best: Accusation, imagined: Picture) -> Bool {
+  [a, b, c] = choice
+  a != b and b != c and a != c and [0, 1, 2].all(at => {
+    choice[at] == best[at]
+      or (imagined.at(choice[at]).is_in_doubt() and imagined.at(best[at]).is_in_doubt())
+  })
+}
+
+fn finds_all(accusation: Accusation, stones: Stones) -> Bool {
+  claim result == every place: Place { accusation.has(place) or not stones.at(place) }
+
+  prove every place: Place { ring.places[place - 1] == place }
+  ring.places.all(place => accusation.has(place) or not stones.at(place))
 }
 
 // How much the mother wants to point at a place: stones first, the freshest sight leading, and then

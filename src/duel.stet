@@ -1,6 +1,7 @@
 // A game between the player and the computer, and what each of them gets to know of it.
 import ./computer
-import ./game { Event, Game, Move, Role }
+import ./deduction
+import ./game { Accusation, Event, Game, Move, Role }
 import ./memory { Limit, Memory }
 import ./nest { Nest }
 import ./picture
@@ -66,6 +67,10 @@ pub fn Duel.computer_move(self) -> Move {
   // If she has forgotten nothing, she never points at three places that can't win.
   claim if result is :point(accusation) and @memory.held.size == @game.history.size {
     computer.could_win(accusation, @memory.held, @game.dusk)
+  } by {
+    game.mother_can_always_win(@game)
+    prove deduction.is_her_account(@memory.held, @game.dusk, @game.history)
+    prove any winning: Accusation { computer.wins(winning, @game.dusk, @game.history) }
   }
 
   computer.choose(@memory.held, @game.hour, @game.phase, @seed)

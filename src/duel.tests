@@ -1,5 +1,4 @@
 import random { Rng }
-import ./game { Accusation }
 import ./picture
 import ./ring { Shuffle }
 import ./sample_events { clacked, shuffled, swapped }

@@ -1,0 +1,56 @@
+// Why a mother who has forgotten nothing can always cover the stones without leaving her ranking.
+part of computer
+
+spec fn is_ranking(ranked: [Place], imagined: Picture) -> Bool {
+  ranked.size == ring.place_count
+    and (every place: Place { ranked.has(place) })
+    and every at, place in ranked {
+      every earlier in ranked[..at] {
+        earlier != place and suspicion(imagined.at(earlier)) >= suspicion(imagined.at(place))
+      }
+    }
+}
+
+// The last position before `end` that has a stone, or `least` if there's none after that.
+spec fn last_stone(ranked: [Place], stones: Stones, least: Int, end: Int) -> Int {
+  require 0 <= least < end <= ranked.size
+
+  claim least <= result < end
+  claim result == least or stones.at(ranked[result])
+  claim every at in result + 1..end { not stones.at(ranked[at]) }
+
+  if end - 1 == least or stones.at(ranked[end - 1]) { return end - 1 }
+  last_stone(ranked, stones, least, end - 1)
+}
+
+// Takes the stones from the end of the ranking, and fills up from its start. `winning` shows that
+// there are at most three.
+spec fn choice_for(
+  stones: Stones,
+  ranked: [Place],
+  imagined: Picture,
+  winning: Accusation,
+) -> Accusation {
+  opaque
+
+  require is_ranking(ranked, imagined) and finds_all(winning, stones)
+  require every place: Place {
+    imagined.at(place).is_in_doubt() or imagined.at(place).is_stone() == stones.at(place)
+  }
+
+  claim may_replace(result, [ranked[0], ranked[1], ranked[2]], imagined)
+  claim finds_all(result, stones)
+
+  c = last_stone(ranked, stones, 2, ring.place_count)
+  b = last_stone(ranked, stones, 1, c)
+  a = last_stone(ranked, stones, 0, b)
+  prove every at in 0..a { not stones.at(ranked[at]) }
+  [ranked[a], ranked[b], ranked[c]]
+}
+
+proof fn keeps_to_picture(choice: Accusation, ranked: [Place], imagined: Picture) {
+  require is_ranking(ranked, imagined)
+  require may_replace(choice, [ranked[0], ranked[1], ranked[2]], imagined)
+
+  claim follows_picture(choice, imagined)
+}
