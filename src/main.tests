@@ -547,3 +547,32 @@ test "a mother who has forgotten a shuffle may imagine four stones, and lose" wi
     expect night.contains("Stones missed: at 12.\nThe thief wins.")
   })
 }
+
+test "the thief passes when it has shuffled only its own stones" with scenarios {
+  with_tool(() => {
+    night =
+      transcript_of_moves("mother --seed 18880 --memory 24", "2 / 11 / 9 / 7 / 9 / 1 / 8 / 8 1 11")
+    expect night.contains("""
+      The thief trades 10 and 11.
+      The thief trades 10 and 11.
+      Where do you lift yourself? (look N)
+      """)
+    expect night.contains("The thief held 23 memories of 23 at dawn:")
+    swaps = night.lines().filter(line => line.contains("the swap of"))
+    expect swaps.map(line => careful_player.numbers_in(line)[0]) == [2, 4]
+    expect night.contains("Eggs stolen: C K. ")
+  })
+}
+
+test "the thief passes over stones that it remembers, though it has forgotten other things"
+    with scenarios {
+  with_tool(() => {
+    night = transcript_of_moves("mother --seed 11037", "8 / 12 / 3 / 12 / 7 / look 5")
+    expect night.contains("""
+      The thief trades 6 and 5.
+      The thief trades 5 and 6.
+      Where do you lift yourself? (look N)
+      """)
+    expect night.contains("You lift yourself, and see egg D at 4, a stone at 5, a stone at 6.")
+  })
+}
