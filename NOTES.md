@@ -26,6 +26,7 @@
 14. Asking `mind` costs nothing: the same seed and moves give the same play, however often it's asked.
 15. A mother who has forgotten nothing never points at three places that can't win, given what she has
     seen and heard.
+16. The computer thief never swaps a place where it remembers a stone.
 
 ## Other rules
 - The ring is covered for the thief too. A thief that has lost track may swap a stone for a stone,

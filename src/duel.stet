@@ -73,6 +73,16 @@ pub fn Duel.computer_move(self) -> Move {
     prove any winning: Accusation { computer.wins(winning, @game.dusk, @game.history) }
   }
 
+  // The thief never swaps a place where it remembers a stone, so it takes an egg unless it has
+  // forgotten something.
+  claim if result is :swap(place) and picture.imagine(@memory.held) returns imagined {
+    not imagined.at(place).is_stone()
+  }
+
+  claim if result is :swap(place) and @memory.held.size == @game.history.size {
+    @game.nest.at(place) is :egg(_)
+  }
+
   computer.choose(@memory.held, @game.hour, @game.phase, @seed)
 }
 
