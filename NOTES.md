@@ -30,7 +30,9 @@
 
 ## Other rules
 - The ring is covered for the thief too. A thief that has lost track may swap a stone for a stone,
-  which uses up the swap and steals nothing.
+  which uses up the swap and steals nothing. A player may do so on purpose.
+- The computer thief passes if it remembers a stone at every place that it remembers shuffling that
+  hour, even if forgetting has misled it.
 - The mother points at three different places even if there are fewer stones. Pointing at an egg
   costs her nothing, and she wins if the thief never swapped.
 - The layout at dusk isn't one of the computer's memories. It knows only the eggs that it has seen.

@@ -97,6 +97,8 @@ The computer:
   seen, and then at the places that it suspects.
 - If she has forgotten nothing, her three places can win: the swaps could have been made in a way that
   fits every shuffle, clack and sight, and leaves no stone anywhere else. She may still guess wrong.
+- As the thief, it never swaps a place where it remembers a stone, so with nothing forgotten, every
+  swap takes an egg. In an even hour, it passes only if it remembers shuffling nothing but stones.
 - Its move is never refused, however little it remembers.
 
 A match, one dusk or dawn at a time (joining them into a whole match is only tested):

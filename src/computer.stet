@@ -68,6 +68,18 @@ pub fn choose(memories: [Event], hour: Hour, phase: Phase, seed: Int) -> Move {
     :point([a, b, c]) => phase is :pointing and a != b and b != c and a != c
   }
 
+  // The thief leaves alone the stones that it remembers. It may wait out an odd hour, but otherwise
+  // passes only if it remembers shuffling nothing else.
+  claim if result is :swap(place) and picture.imagine(memories) returns imagined {
+    not imagined.at(place).is_stone()
+  }
+
+  claim if result is :pass and hour % 2 == 0 and picture.imagine(memories) returns imagined {
+    every place: Place {
+      imagined.at(place).is_stone() or not game.was_shuffled(memories, hour, place)
+    }
+  }
+
   // At dawn she makes use of what she remembers.
   claim if result is :point(accusation) and picture.imagine(memories) returns imagined {
     follows_picture(accusation, imagined)
@@ -239,7 +251,8 @@ fn choose_swap(memories: [Event], hour: Hour, edit dice: Rng) -> Move {
   // The shuffle that it has just made is always remembered, so there's a place to choose.
   imagined = picture.imagine(memories)
   covered = game.shuffled_places(memories, hour)
-  :swap(best_first(covered, edit dice, place => temptation(imagined.at(place)))[0])
+  prize = best_first(covered, edit dice, place => temptation(imagined.at(place)))[0]
+  if imagined.at(prize).is_stone() { :pass } else { :swap(prize) }
 }
 
 // An egg that she has uncovered is the best prize: it's sure to be an egg, and she trusts it.

@@ -44,6 +44,14 @@ test "the thief doesn't steal a stone that it remembers" (seed: Int) {
   expect choose(memories, 4, :swapping, seed) == :swap(4)
 }
 
+test "the thief passes if it remembers a stone at every place shuffled, rightly or not" (
+  seed: Int,
+) {
+  hour: Hour = each(3, 4)
+  memories = [looked(2, 4, [:egg(:c), :stone, :stone]), shuffled(hour, 4, 5)]
+  expect choose(memories, hour, :swapping, seed) == :pass
+}
+
 test "the thief may steal a stone that it has forgotten" {
   swaps = List.filled_by(20, seed => choose([shuffled(4, 4, 5)], 4, :swapping, seed))
   expect swaps.has(:swap(4)) and swaps.has(:swap(5))

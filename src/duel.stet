@@ -81,6 +81,8 @@ pub fn Duel.computer_move(self) -> Move {
 
   claim if result is :swap(place) and @memory.held.size == @game.history.size {
     @game.nest.at(place) is :egg(_)
+  } by {
+    if result is :swap(place) { is_never_wrong_unless_it_forgets(self, place) }
   }
 
   computer.choose(@memory.held, @game.hour, @game.phase, @seed)
