@@ -581,3 +581,19 @@ test "the thief passes over stones that it remembers, though it has forgotten ot
     expect night.contains("You lift yourself, and see egg D at 4, a stone at 5, a stone at 6.")
   })
 }
+
+test "a match's instructions say in one short line how the computer's memory changes"
+    with scenarios {
+  line = "The computer's memory grows if you win a round, and shrinks if you lose one."
+  with_tool(() => {
+    expect transcript_of_moves("mother --seed 1 --rounds 1", "help / quit").count("\n{line}\n") == 2
+  })
+}
+
+test "--help gives the least memory and the default in one short line" with scenarios {
+  with_tool(() => {
+    expect transcript("--help", "").contains(
+      "\n  --memory N  the most memories the computer holds (at least 1) (7 by default)\n"
+    )
+  })
+}
