@@ -27,6 +27,7 @@
 15. A mother who has forgotten nothing never points at three places that can't win, given what she has
     seen and heard.
 16. The computer thief never swaps a place where it remembers a stone.
+17. Every line of the instructions, for a duel or a match, and of `--help` fits in 80 columns.
 
 ## Other rules
 - The ring is covered for the thief too. A thief that has lost track may swap a stone for a stone,

@@ -597,3 +597,22 @@ test "--help gives the least memory and the default in one short line" with scen
     )
   })
 }
+
+fn too_wide(text: Str) -> List<Text> {
+  text.lines().filter(line => line.char_count() > 80).map(line => copy line)
+}
+
+test "every line of --help fits in 80 columns" with scenarios {
+  with_tool(() => { expect too_wide(transcript("--help", "")) == [] })
+}
+
+test "every line of the instructions fits in 80 columns" with scenarios {
+  role = each(Role.all)
+  limit = each(1, 7, Int.max_value())
+  rounds = each("", " --rounds 1")
+  with_tool(() => {
+    story = transcript("{role} --seed 1 --memory {limit}{rounds}", "help\nquit\n")
+    expect story.count("An oviraptor broods") == 2
+    expect too_wide(story) == []
+  })
+}
