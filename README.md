@@ -132,6 +132,7 @@ These are only tested:
   careful player would, and checks the sights, the real nest at dawn and the verdict against them.
   It also checks that, from dusk to dawn, the mother is shown no other kind of line, and that the
   remembered nest and the remarks on it follow from the memories that are marked as held.
+- That every line of the instructions and of `--help` fits in 80 columns.
 - The lines that `mind` prints. A test asks at every prompt of whole duels and matches, works out each
   answer from what the player has been told, and checks that nothing else that's printed changes.
 - The course of a match: that every night is played, and starts with the nests, score and limit that

@@ -20,7 +20,7 @@ claim never uses Duel.play except [make_move]
 // A memory duel around a dinosaur's nest. ROLE is mother or thief.
 data Options {
   role: Role?,
-  memory: Limit = 7,  // the most memories that the computer can hold
+  memory: Limit = 7,  // the most memories the computer holds
   seed: Int?,         // repeat the computer's luck from an earlier duel
   rounds: Rounds?,    // play a match of this many rounds, of two nights each
 }

@@ -10,7 +10,7 @@ const match_rules = """
   Each side guards its own nest, which stays as its last dawn left it.
   If she points at a stone, its egg comes back there. If she misses it, the thief
   keeps the egg and scores one, and she lays a fresh egg. The higher total wins.
-  The computer's memory grows after a round you win, and shrinks after one you lose.
+  The computer's memory grows if you win a round, and shrinks if you lose one.
   Type score at any time to see how the finished nights stand.
   """
 
