@@ -1,10 +1,7 @@
 # Notes
 
 ## Open questions
-- How should `mind` show the computer thief's memory of a swap? The words used at dawn ("the swap of
-  egg K at 3 for a stone") would tell the mother where it was, against rule 6, and no case of the
-  ticket has one. So she's shown "the clack of a stone" for it, even at the question of where the
-  stones are.
+None.
 
 ## Rules that must always hold
 1. The ring always has twelve places.

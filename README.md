@@ -30,6 +30,9 @@ Each shuffle, swap or look takes one of the computer's memories. When it's full,
 though the sight of a stone lingers one hour longer. So a thief can move a stone that she has seen,
 and wait for her to forget the move.
 
+A new seed isn't always a new challenge. Luck only breaks her ties, so a practiced thief can beat the
+default mother on any seed, and should raise `--memory`.
+
 At any prompt of a night, `mind` lists what the computer remembers just then, and costs nothing:
 
     The mother holds 3 memories, of at most 3:
@@ -37,7 +40,8 @@ At any prompt of a night, `mind` lists what the computer remembers just then, an
       hour 3: the clack of a stone
       hour 3: the sight of egg G at 8, egg H at 9, egg I at 10
 
-The computer thief remembers where it swapped, but `mind` shows the mother only the clack.
+The computer thief remembers where it swapped, but `mind` shows the mother only the clack, even at
+the question of where the stones are. Dawn gives the place and the egg.
 
 ## A match
 
