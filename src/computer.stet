@@ -208,7 +208,6 @@ fn may_replace(choice: Accusation, best: Accusation, imagined: Picture) -> Bool 
 fn finds_all(accusation: Accusation, stones: Stones) -> Bool {
   claim result == every place: Place { accusation.has(place) or not stones.at(place) }
 
-  prove every place: Place { ring.places[place - 1] == place }
   ring.places.all(place => accusation.has(place) or not stones.at(place))
 }
 

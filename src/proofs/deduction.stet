@@ -1,14 +1,6 @@
 // Why each outcome that's kept is that of a night which could really have happened.
 part of deduction
 
-// Names the night that `could_be_left` asks for.
-proof fn is_witness(stones: Stones, events: [Event], dusk: Layout, history: [Event]) {
-  require events.size <= 1 << 48
-  require is_her_account(events, dusk, history) and are_left_by(stones, dusk, history)
-
-  claim could_be_left(stones, events, dusk)
-}
-
 // Two nights that she can't tell apart differ only in which eggs have become stones.
 proof fn eggs_agree(events: [Event], dusk: Layout, a: [Event], b: [Event], place: Place) {
   require is_her_account(events, dusk, a) and is_her_account(events, dusk, b)
@@ -39,8 +31,6 @@ proof fn extends(
   require are_left_by(outcome, dusk, other + [next])
 
   claim could_be_left(outcome, events[..at + 1], dusk)
-
-  is_witness(outcome, events[..at + 1], dusk, other + [next])
 }
 
 // If `other` is a night that fits the events so far, it can go on to fit the next, with this
