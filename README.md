@@ -147,8 +147,8 @@ These are only tested:
   remembers.
 - What the computer rules out: that finding a stone clears its other suspects, and that it gives up
   on an egg's place just when it sees the egg elsewhere.
-- Where the computer looks, shuffles and swaps, how well it plays, that each night has its own luck,
-  and that the same seed and moves give the same duel or match.
+- Where the computer looks and shuffles, which egg it swaps, how well it plays, that each night has
+  its own luck, and that the same seed and moves give the same duel or match.
 
 Neither proved nor tested: that a later night's luck owes nothing to earlier play. The code makes it
 from just the seed and the night's number.

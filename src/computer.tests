@@ -39,6 +39,12 @@ test "she points where her memories put the stones" (seed: Int) {
   expect choose(memories, 7, :pointing, seed) is :point(places) and places.sorted() == [1, 2, 6]
 }
 
+test "with only part of the night, she still points at a suspect for each clack" (seed: Int) {
+  memories = [shuffled(4, 1, 4), clacked(4), shuffled(6, 7, 10), clacked(6)]
+  :point(places) = choose(memories, 7, :pointing, seed) else panic("it's dawn")
+  expect places.sorted() is [1..=4, 2..=4 | 7..=9, 7..=10]
+}
+
 test "the thief doesn't steal a stone that it remembers" (seed: Int) {
   memories = [swapped(2, 4, :egg(:d)), shuffled(4, 4, 5)]
   expect choose(memories, 4, :swapping, seed) == :swap(4)
