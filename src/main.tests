@@ -1,11 +1,14 @@
 // These tests run the real main on a simulated machine.
 import server/scenarios { CommandResult, becomes_true, run_command, start_command }
-import ./careful_asker
-import ./careful_player
-import ./careful_reader
-import ./careful_scorer
+import ./end_to_end/careful_asker
+import ./end_to_end/careful_player
+import ./end_to_end/careful_reader
+import ./end_to_end/careful_scorer
+import ./end_to_end/sample_nights {
+  MothersNight, Round, ThiefsNight, greedy_night, idle_night, repeated, typed_match, watchful_night,
+}
 import ./drawing
-import ./ring { Place, Shuffle }
+import ./ring { Place }
 
 fn with_tool(scene: fn()) { scenarios.run(main, autostart: false, scene) }
 
@@ -22,8 +25,6 @@ fn play_lines(arguments: Str, typed: Str) -> Text { play_bytes(arguments, as_inp
 fn as_input(typed: Str) -> Text {
   if typed.is_empty() { "" } else { typed.split('/').map(line => "{line.trim()}\n").join("") }
 }
-
-fn repeated(typed: Str, times: Size) -> Text { List.filled(times, copy typed).join(" / ") }
 
 test "it asks for a role, and answers each line as it arrives" with scenarios {
   with_tool(() => {
@@ -126,13 +127,6 @@ test "a stone from an earlier hour doesn't make her sure of a stolen egg" with s
   })
 }
 
-data MothersNight { looks: [Place; 7], pointed: Place }
-
-fn MothersNight.typed(self) -> Text {
-  looks = @looks.map(place => "look {place}").join(" / ")
-  "{looks} / point {narration.numbers(game.uncovered(@pointed))}"
-}
-
 test "a mother who keeps track is always right, and is told nothing else" (
   moves: MothersNight,
   limit: Limit,
@@ -143,22 +137,6 @@ test "a mother who keeps track is always right, and is told nothing else" (
     careful_player.expect_true_story(transcript, is_mother: true)
     careful_reader.expect_true_comparison(transcript, is_mother: true)
   })
-}
-
-data ThiefsNight { shuffles: [(Shuffle, Shuffle); 7], wants_swap: [Bool; 6] }
-
-// The last hour has no swap. In the hour after one, a swap or a pass is refused, and the night goes
-// on.
-fn ThiefsNight.typed(self) -> Text {
-  var lines = List<Text>()
-  for at, (first, second) in @shuffles {
-    lines.push("rotate {first.from} {first.to} / rotate {second.from} {second.to}")
-    if @wants_swap.get(at) is some(wants_swap) {
-      lines.push(if wants_swap { "swap {first.to}" } else { "pass" })
-    }
-  }
-
-  lines.join(" / ")
 }
 
 test "a thief who keeps track is always right" (moves: ThiefsNight, limit: Limit, seed: Int)
@@ -211,13 +189,6 @@ test "a match has from one to four rounds" with scenarios {
     }
   })
 }
-
-// With seed 2, these looks end with stones at 3, 6 and 8.
-const watchful_night = "1 / 2 / 2 / 6 / 3 / 12 / 11"
-const idle_night = repeated("1 2 / 2 1 / pass", 6) + " / 1 2 / 2 1"
-
-// Its third swap is of a stone for a stone.
-const greedy_night = repeated("1 4 / 7 10 / swap 2 / 1 4 / 7 10", 3) + " / 1 4 / 7 10"
 
 fn expect_dusk(transcript: Str, night: Str, role: Role, limit: Str, eggs: Str) {
   letters = eggs.words().list()
@@ -361,15 +332,6 @@ test "a match's instructions are printed at the start and by help" with scenario
   })
 }
 
-data Round { as_mother: MothersNight, as_thief: ThiefsNight }
-
-fn Round.typed(self, first_role: Role) -> Text {
-  match first_role {
-    :mother => "{@as_mother.typed()} / next / {@as_thief.typed()}"
-    :thief => "{@as_thief.typed()} / next / {@as_mother.typed()}"
-  }
-}
-
 test "a player who keeps track of a whole match is always right" (
   role: Role,
   limit: Limit,
@@ -377,7 +339,7 @@ test "a player who keeps track of a whole match is always right" (
   rounds: Rounds,
   moves: [Round; 4],
 ) with scenarios {
-  typed = moves[..rounds].map(round => round.typed(role)).join(" / next / ")
+  typed = typed_match(moves[..rounds], role)
   with_tool(() => {
     transcript = play_lines("{role} --memory {limit} --seed={seed} --rounds {rounds}", typed)
     careful_scorer.expect_true_match(transcript, role is :mother, limit, seed, rounds)
@@ -527,7 +489,7 @@ test "throughout a match, mind says just what a careful player could work out, a
   rounds: Rounds,
   moves: [Round; 4],
 ) with scenarios {
-  typed = moves[..rounds].map(round => round.typed(role)).join(" / next / ")
+  typed = typed_match(moves[..rounds], role)
   with_tool(() => {
     expect_true_and_free_answers("{role} --memory {limit} --seed={seed} --rounds {rounds}", typed)
   })
