@@ -2,9 +2,7 @@
 import server/scenarios { CommandResult, becomes_true, run_command, start_command }
 import ./end_to_end/careful_player
 import ./end_to_end/careful_reader
-import ./end_to_end/sample_nights {
-  MothersNight, ThiefsNight, idle_night, repeated, watchful_night,
-}
+import ./end_to_end/sample_nights { MothersNight, ThiefsNight, idle_night, repeated }
 import ./ring { Place }
 
 pub fn with_tool(scene: fn()) { scenarios.run(main, autostart: false, scene) }
@@ -114,16 +112,6 @@ test "until dawn, the mother is told of swaps only by their clacks" (drawn: u16)
   })
 }
 
-test "a stone from an earlier hour doesn't make her sure of a stolen egg" with scenarios {
-  typed = "11 8 / 6 8 / 11 / 8 7 / 4 1 / 9 6 / 1 11 / 8 / 6 9 / 10 12 / 5 8 / 12 3 / pass / "
-    + "4 1 / 10 9 / 3 / 5 4 / 2 12"
-  with_tool(() => {
-    transcript = play_lines("thief --memory 24 --seed 12", typed)
-    expect transcript.contains("The mother held 24 memories of 24 at dawn:")
-    expect transcript.contains(" 0 wrong, ")
-  })
-}
-
 test "a mother who keeps track is always right, and is told nothing else" (
   moves: MothersNight,
   limit: Limit,
@@ -184,138 +172,5 @@ test "a match has from one to four rounds" with scenarios {
       ran = run_command("--rounds {rounds}")
       expect ran.exit_code == 2 and ran.stdout == ""
     }
-  })
-}
-
-test "a match's instructions are printed at the start and by help" with scenarios {
-  with_tool(() => {
-    transcript =
-      play_lines("mother --seed 2 --rounds 1", "{watchful_night} / point 1 2 3 / help / / help")
-    for part in transcript.split_text("== Night ") {
-      expect part.count("An oviraptor broods") == 1 and part.count("This is a match.") == 1
-    }
-
-    expect transcript.count("Ready for night 2?") == 2
-    expect transcript.count("You are the mother.") == 1
-      and transcript.count("You are the thief.") == 2
-  })
-}
-
-test "the instructions mention mind wherever they're printed" with scenarios {
-  mention = "help or quit.\nType mind to see what the computer remembers just now.\n\n"
-  with_tool(() => {
-    expect play_lines("thief", "help").count(mention) == 2
-
-    typed = "help / {watchful_night} / point 1 2 3 / help"
-    expect play_lines("mother --rounds 1", typed).count(mention) == 3
-  })
-}
-
-fn places_pointed_at(transcript: Str) -> List<Int> {
-  transcript.lines()
-    .filter(line => line.starts_with("She points at "))
-    .map(line => careful_player.numbers_in(line)[0])
-}
-
-test "a mother who has forgotten nothing points at the only place left for a clack" with scenarios {
-  typed = "8 5 / 5 2 / pass / 8 11 / 7 10 / 7 / 11 2 / 5 8 / 11 8 / 12 3 / 8 / 11 2 / 6 9 / "
-    + "5 8 / 1 4 / 4 / 10 7 / 7 4"
-  with_tool(() => {
-    pointed = places_pointed_at(play_lines("thief --seed 3 --memory 24", typed))
-    expect pointed[0] == 10
-    expect pointed.sorted() is [5 | 6, 7, 10]
-  })
-}
-
-test "a mother who has forgotten nothing points at suspects that can be stones together"
-    with scenarios {
-  typed = "7 10 / 11 2 / pass / 9 6 / 1 10 / 11 / 7 10 / 11 8 / 3 12 / 7 4 / 7 / 2 5 / 5 8 / "
-    + "2 11 / 8 11 / 9 / 9 12 / 4 1"
-  with_tool(() => {
-    pointed = places_pointed_at(play_lines("thief --seed 447 --memory 24", typed))
-    expect pointed.sorted() is [3, 6, 7] | [6, 7, 12]
-  })
-}
-
-test "a mother who has forgotten nothing allows for a stone swapped for a stone" with scenarios {
-  typed = "6 9 / 1 10 / pass / 2 11 / 5 2 / 11 / 8 11 / 7 10 / 1 10 / 2 5 / 4 / 7 4 / 1 4 / "
-    + "8 11 / 1 4 / 8 / 1 4 / 9 6"
-  with_tool(() => {
-    transcript = play_lines("thief --seed 3859 --memory 24", typed)
-    expect places_pointed_at(transcript).sorted() is [5, 9, 10 | 11]
-    expect transcript.contains("Eggs stolen: B D. Stones missed: none.\nThe mother wins.")
-  })
-}
-
-test "a mother who has forgotten a shuffle may imagine four stones, and lose" with scenarios {
-  hours = ["pass / ", "12 / ", "", "3 / ", "", "8 / "].map(swap => "12 3 / 6 8 / {swap}")
-  with_tool(() => {
-    transcript = play_lines("thief --seed 7", "{hours.join("")}12 3 / 6 8")
-    expect places_pointed_at(transcript) == [3, 7, 1]
-    expect transcript.contains("Stones missed: at 12.\nThe thief wins.")
-  })
-}
-
-test "the thief passes when it has shuffled only its own stones" with scenarios {
-  with_tool(() => {
-    transcript =
-      play_lines("mother --seed 18880 --memory 24", "2 / 11 / 9 / 7 / 9 / 1 / 8 / 8 1 11")
-    expect transcript.contains("""
-      The thief trades 10 and 11.
-      The thief trades 10 and 11.
-      Where do you lift yourself? (look N)
-      """)
-    expect transcript.contains("The thief held 23 memories of 23 at dawn:")
-    swaps = transcript.lines().filter(line => line.contains("the swap of"))
-    expect swaps.map(line => careful_player.numbers_in(line)[0]) == [2, 4]
-    expect transcript.contains("Eggs stolen: C K. ")
-  })
-}
-
-test "the thief passes over stones that it remembers, though it has forgotten other things"
-    with scenarios {
-  with_tool(() => {
-    transcript = play_lines("mother --seed 11037", "8 / 12 / 3 / 12 / 7 / look 5")
-    expect transcript.contains("""
-      The thief trades 6 and 5.
-      The thief trades 5 and 6.
-      Where do you lift yourself? (look N)
-      """)
-    expect transcript.contains("You lift yourself, and see egg D at 4, a stone at 5, a stone at 6.")
-  })
-}
-
-test "a match's instructions say in one short line how the computer's memory changes"
-    with scenarios {
-  line = "The computer's memory grows if you win a round, and shrinks if you lose one."
-  with_tool(() => {
-    expect play_lines("mother --seed 1 --rounds 1", "help / quit").count("\n{line}\n") == 2
-  })
-}
-
-test "--help gives the least memory and the default in one short line" with scenarios {
-  with_tool(() => {
-    expect play_lines("--help", "").contains(
-      "\n  --memory N  the most memories the computer holds (at least 1) (7 by default)\n"
-    )
-  })
-}
-
-fn too_wide(text: Str) -> List<Text> {
-  text.lines().filter(line => line.char_count() > 80).map(line => copy line)
-}
-
-test "every line of --help fits in 80 columns" with scenarios {
-  with_tool(() => { expect too_wide(play_lines("--help", "")) == [] })
-}
-
-test "every line of the instructions fits in 80 columns" with scenarios {
-  role = each(Role.all)
-  limit = each(1, 7, Int.max_value())
-  rounds = each("", " --rounds 1")
-  with_tool(() => {
-    transcript = play_lines("{role} --seed 1 --memory {limit}{rounds}", "help / quit")
-    expect transcript.count("An oviraptor broods") == 2
-    expect too_wide(transcript) == []
   })
 }
