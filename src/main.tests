@@ -1,8 +1,7 @@
-// These tests run the real main on a simulated machine.
-import server/scenarios { CommandResult, becomes_true, run_command, start_command }
-import ./end_to_end/careful_player
-import ./end_to_end/careful_reader
-import ./end_to_end/sample_nights { MothersNight, ThiefsNight, idle_night, repeated }
+// The options, and how lines are read. The tests of play are in end_to_end/, by subject. All of
+// them run the real main on a simulated machine, through the helpers here.
+import server/scenarios { becomes_true, run_command, start_command }
+import ./end_to_end/sample_nights { repeated }
 import ./ring { Place }
 
 pub fn with_tool(scene: fn()) { scenarios.run(main, autostart: false, scene) }
@@ -21,6 +20,27 @@ fn as_input(typed: Str) -> Text {
   if typed.is_empty() { "" } else { typed.split('/').map(line => "{line.trim()}\n").join("") }
 }
 
+// Whatever the phase, one of these lines is a legal move, so enough of them finish any night.
+const some_legal_move = "1 2 / 1 / 1 2 3 / pass"
+
+test "a wrong option is refused" with scenarios {
+  with_tool(() => {
+    for arguments in ["father", "thief --memory 0", "thief --seed x"] {
+      ran = run_command(arguments)
+      expect ran.exit_code == 2 and ran.stdout == ""
+    }
+  })
+}
+
+test "a match has from one to four rounds" with scenarios {
+  with_tool(() => {
+    for rounds in ["0", "5", "two"] {
+      ran = run_command("--rounds {rounds}")
+      expect ran.exit_code == 2 and ran.stdout == ""
+    }
+  })
+}
+
 test "it asks for a role, and answers each line as it arrives" with scenarios {
   with_tool(() => {
     process = start_command("")
@@ -31,19 +51,6 @@ test "it asks for a role, and answers each line as it arrives" with scenarios {
     process.type_text("quit\n")
     expect process.wait_for_exit(1s) == 0
     expect process.stdout().ends_with("You slip away into the night.\n")
-  })
-}
-
-test "the thief's moves are told, with what they push out of her memory" with scenarios {
-  with_tool(() => {
-    expect play_lines("thief --memory 2", "rotate 11 2 / trade 5 6 / swap 2").contains("""
-      You rotate an arc: 11 goes to 2, and 12 1 2 slide to 11 12 1.
-      Your second shuffle? (rotate A B, or trade A B)
-      You trade 5 and 6.
-      Leave a stone at one of 1 2 5 6 11 12? (swap N, or pass)
-      Clack! You leave a stone at 2, and steal egg K.
-        (She forgets the rotation from 11 to 2, hour 1.)
-      """)
   })
 }
 
@@ -60,18 +67,6 @@ test "mistakes, refusals and help cost nothing" with scenarios {
     expect clean.contains("Clack!") and clumsy.cut_text("Clack!").1 == clean.cut_text("Clack!").1
   })
 }
-
-test "a wrong option is refused" with scenarios {
-  with_tool(() => {
-    for arguments in ["father", "thief --memory 0", "thief --seed x"] {
-      ran = run_command(arguments)
-      expect ran.exit_code == 2 and ran.stdout == ""
-    }
-  })
-}
-
-// Whatever the phase, one of these lines is a legal move, so enough of them finish any night.
-const some_legal_move = "1 2 / 1 / 1 2 3 / pass"
 
 test "whatever is typed, the night can be played to its ending" (
   role: Role,
@@ -97,55 +92,6 @@ test "whatever is typed, the night can be played to its ending" (
   })
 }
 
-test "until dawn, the mother is told of swaps only by their clacks" (drawn: u16) with scenarios {
-  // With just these two seeds, the thief shuffles only its own stones in hour 6, and passes.
-  seed = each(drawn, 32956, 43615)
-  swap_count = if seed is 32956 | 43615 { 2 } else { 3 }
-  with_tool(() => {
-    transcript = play_lines("mother --seed {seed}", repeated("1", 7))
-    expect transcript.contains("Where are the stones?")
-    expect transcript.lines().filter(line => line.starts_with("Clack!")) == List.filled(
-      swap_count,
-      "Clack! A stone has been slipped into one of the places just shuffled.",
-    )
-    expect not transcript.contains("forgets") and not transcript.contains("seed")
-  })
-}
-
-test "a mother who keeps track is always right, and is told nothing else" (
-  moves: MothersNight,
-  limit: Limit,
-  seed: Int,
-) with scenarios {
-  with_tool(() => {
-    transcript = play_lines("mother --memory {limit} --seed={seed}", moves.typed())
-    careful_player.expect_true_story(transcript, is_mother: true)
-    careful_reader.expect_true_comparison(transcript, is_mother: true)
-  })
-}
-
-test "a thief who keeps track is always right" (moves: ThiefsNight, limit: Limit, seed: Int)
-    with scenarios {
-  with_tool(() => {
-    transcript = play_lines("thief --memory {limit} --seed={seed}", moves.typed())
-    careful_player.expect_true_story(transcript, is_mother: false)
-    careful_reader.expect_true_comparison(transcript, is_mother: false)
-    careful_reader.expect_true_forgetting(transcript)
-  })
-}
-
-test "a thief may steal nothing, or steal back its own stone" with scenarios {
-  with_tool(() => {
-    idle = play_lines("thief --seed 1", idle_night)
-    careful_player.expect_true_story(idle, is_mother: false)
-    expect idle.contains("Eggs stolen: none. Stones missed: none.\nThe mother wins.")
-
-    muddled = play_lines("thief --seed 1", repeated("1 2 / 2 1 / swap 1", 7))
-    careful_player.expect_true_story(muddled, is_mother: false)
-    expect muddled.count("stolen back") == 2 and muddled.contains("Eggs stolen: A. ")
-  })
-}
-
 test "leaving before dawn shows no ending" with scenarios {
   with_tool(() => {
     for typed in ["", "quit / mother", "mother / 1 / quit / 2", "mother / 1"] {
@@ -153,24 +99,6 @@ test "leaving before dawn shows no ending" with scenarios {
       expect transcript.ends_with("\nYou slip away into the night.\n")
         and not transcript.contains("Dawn")
       expect transcript.count("You lift yourself") == typed.count("1")
-    }
-  })
-}
-
-const golden_duel: [u8] = embed "golden/duel.txt"
-
-test "a whole duel is printed word for word, and score isn't one of its commands" with scenarios {
-  with_tool(() => {
-    transcript = play_lines("mother --seed 2", "1 / 2 / 2 / 6 / score / 3 / 12 / 11 / point 1 2 3")
-    expect transcript == golden_duel.utf8_lossy()
-  })
-}
-
-test "a match has from one to four rounds" with scenarios {
-  with_tool(() => {
-    for rounds in ["0", "5", "two"] {
-      ran = run_command("--rounds {rounds}")
-      expect ran.exit_code == 2 and ran.stdout == ""
     }
   })
 }
