@@ -31,13 +31,21 @@ awk '{ for (i = 0; i < 1000; i++) print "mind"; print }' match.in > curious.in
 "$PROGRAM" mother --rounds 4 --memory 24 --seed 7 < match.in > plain
 "$PROGRAM" mother --rounds 4 --memory 24 --seed 7 < curious.in > curious
 test "$(grep -c '^The thief holds 24 memories, of at most 24:$' curious)" -ge 1000
-for story in plain curious; do
-  grep -E '^(  HELD|  forgot|Egg|Score)|seed' $story > $story.dawns
+for transcript in plain curious; do
+  grep -E '^(  HELD|  forgot|Egg|Score)|seed' $transcript > $transcript.dawns
 done
 diff plain.dawns curious.dawns
 
-# Input that can't be read, as a folder can't, exits with 1.
+# Input that can't be read, as a folder can't, exits with 1, and with no score or farewell.
+for arguments in 'mother' 'mother --seed 2 --rounds 1'; do
+  code=0
+  "$PROGRAM" $arguments < . > transcript 2> complaint || code=$?
+  test $code = 1
+  head -n 1 complaint | grep -q '^stones: '
+  test "$(grep -cE '^(Score:|You slip away)' transcript)" = 0
+done
+
+# Output that can't be written exits with 101.
 code=0
-"$PROGRAM" mother < . > /dev/null 2> complaint || code=$?
-test $code = 1
-grep -q '^stones: ' complaint
+echo quit | "$PROGRAM" mother > /dev/full 2> complaint || code=$?
+test $code = 101

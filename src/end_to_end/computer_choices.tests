@@ -2,6 +2,7 @@
 import server/scenarios
 import ../main { play_lines, with_tool }
 import ./careful_player
+import ./sample_nights { sly_night }
 
 fn places_pointed_at(transcript: Str) -> List<Int> {
   transcript.lines()
@@ -50,9 +51,8 @@ test "a mother who has forgotten nothing allows for a stone swapped for a stone"
 }
 
 test "a mother who has forgotten a shuffle may imagine four stones, and lose" with scenarios {
-  hours = ["pass / ", "12 / ", "", "3 / ", "", "8 / "].map(swap => "12 3 / 6 8 / {swap}")
   with_tool(() => {
-    transcript = play_lines("thief --seed 7", "{hours.join("")}12 3 / 6 8")
+    transcript = play_lines("thief --seed 7", sly_night)
     expect places_pointed_at(transcript) == [3, 7, 1]
     expect transcript.contains("Stones missed: at 12.\nThe thief wins.")
   })

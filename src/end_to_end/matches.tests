@@ -7,7 +7,9 @@ import ../memory { Limit }
 import ../series { Rounds }
 import ./careful_player
 import ./careful_scorer
-import ./sample_nights { Round, greedy_night, idle_night, typed_match, watchful_night }
+import ./sample_nights {
+  Round, greedy_night, idle_night, repeated, sly_night, typed_match, watchful_night,
+}
 
 fn expect_dusk(transcript: Str, night: Str, role: Role, limit: Str, eggs: Str) {
   letters = eggs.words().list()
@@ -58,6 +60,22 @@ test "found eggs come back where their stones lay" with scenarios {
     expect_dusk(transcript, "3 of 4", :mother, "7 memories", "A B D I F E C K L G H J")
     expect play_lines("mother --seed 2 --rounds 1", round)
       .ends_with("\nThe match is drawn, 0 to 0. (seed 2)\n")
+  })
+}
+
+test "a player who keeps one egg and loses none wins the match" with scenarios {
+  typed = "{sly_night} / next / {repeated("look 1", 7)} / point 5 11 12"
+  with_tool(() => {
+    transcript = play_lines("thief --seed 7 --rounds 1", typed)
+    (first, some(second)) = transcript.cut_text("== Night 2 of 2 ==") else panic("no second night")
+    expect first.contains("\nEgg C, taken from 3 in hour 4, is lost. Egg M is laid at 12.\n")
+    for (egg, place) in [("B", 5), ("H", 11), ("K", 12)] {
+      expect second.lines().any(line => {
+        line.starts_with("Egg {egg}, ") and line.ends_with(", comes back at {place}.")
+      })
+    }
+
+    expect transcript.ends_with("\nYou win the match, 1 to 0. (seed 7)\n")
   })
 }
 

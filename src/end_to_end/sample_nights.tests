@@ -14,6 +14,10 @@ pub const idle_night = repeated("1 2 / 2 1 / pass", 6) + " / 1 2 / 2 1"
 // This thief's third swap is of a stone for a stone.
 pub const greedy_night = repeated("1 4 / 7 10 / swap 2 / 1 4 / 7 10", 3) + " / 1 4 / 7 10"
 
+// With seed 7, this thief has the mother imagine four stones, and miss the one at 12.
+pub const sly_night = "12 3 / 6 8 / pass / 12 3 / 6 8 / swap 12 / 12 3 / 6 8 / 12 3 / 6 8 / "
+  + "swap 3 / 12 3 / 6 8 / 12 3 / 6 8 / swap 8 / 12 3 / 6 8"
+
 // A test that takes one of these types as a parameter is given drawn moves.
 pub data MothersNight { looks: [Place; 7], pointed: Place }
 
