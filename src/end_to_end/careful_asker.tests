@@ -32,7 +32,7 @@ fn Opponent.follow(edit self, line: Line) {
     :look(look) => {
       @remember(:looked(look.sights), lingers: look.sights.any(sight => sight.thing is :stone))
     }
-    :forgetting(_) | :other => {}
+    :row_of_face | :forgetting(_) | :other => {}
   }
 }
 

@@ -1,137 +1,145 @@
-// A player who keeps perfect track of a duel from its printed lines, and checks each against the
+// A player who keeps perfect track of a night from its printed lines, and checks each against the
 // rest. It uses none of the game's code.
+import ./screen { Action, Dawn, Event, Face, Look, Night, Shuffle, Sight, Thing }
 
-// The places in the order in which a clock face is read.
-pub const reading_order = [12, 11, 1, 10, 2, 9, 3, 8, 4, 7, 5, 6]
+pub data Theft { letter: Text, place: Int, hour: Int }
 
-// What lies at each place, as "egg A" or "a stone for A, taken from 2 in hour 3".
-type Tracker { things: List<Text> }
+pub type Content = egg(letter: Text) | stone(Theft)
 
-pub fn numbers_in(line: Str) -> List<Int> {
-  line.words().filter_map(word => word.trim_chars(ascii_set(",.:")).to_int())
+// What lies at each place.
+pub type Nest = Map<Int, Content>
+
+// The nest as it was when the mother pointed, and the places of the stones that she missed.
+pub data Outcome { nest: Nest, missed: List<Int> }
+
+pub fn first_nest() -> Nest {
+  letters = "A B C D E F G H I J K L".words().list()
+  Map.of(screen.places, place => (place, Content.egg(letters[place - 1])))
 }
 
-pub fn cells_in(line: Str) -> List<Text> {
-  line.words().filter(word => word.size == 3 and "([~".has(word[0])).map(word => copy word)
+type Tracker { nest: Nest, hour: Int = 1, stolen: List<Text> = [], events: List<Event> = [] }
+
+fn Tracker.at(self, place: Int) -> Thing {
+  if @nest[place] is :egg(letter) { :egg(letter) } else { :stone }
 }
 
-fn Tracker.at(self, place: Int) -> Text { @things[place - 1].cut_text(" for ").0 }
+fn Tracker.note(edit self, action: Action) { @events.push(Event { hour: @hour, action }) }
 
-fn Tracker.face(self, shown: [Int]) -> List<Text> {
-  reading_order.map(place => {
-    if not shown.has(place) { return "~~~" }
-    if @at(place).strip_prefix("egg ") is some(letter) { "({letter})" } else { "[#]" }
-  })
+fn Tracker.shuffle(edit self, shuffle: Shuffle) {
+  carried = shuffle.from.map(place => @nest[place])
+  for at, place in shuffle.to { @nest[place] = carried[at] }
+  @note(shuffle.action)
 }
 
-fn Tracker.carry(edit self, from: [Int], to: [Int]) {
-  expect from.sorted() == to.sorted()
-  carried = from.map(place => @things[place - 1])
-  for at, place in to { @things[place - 1] = carried[at] }
+fn Tracker.swap(edit self, place: Int) {
+  @note(:swapped(Sight { thing: @at(place), place }))
+  if @at(place) is :egg(letter) {
+    @stolen.push(letter)
+    @nest[place] = :stone(Theft { letter, place, hour: @hour })
+  }
 }
 
-// What lay at each place when the mother pointed, and the places of the stones that she missed.
-pub data Dawn { things: List<Text>, missed: List<Int> }
-
-pub fn first_eggs() -> List<Text> {
-  "A B C D E F G H I J K L".words().map(letter => "egg {letter}")
+fn Tracker.look(edit self, look: Look) {
+  @note(:looked(look.sights))
+  @hour += 1
 }
 
 // Expects a single duel to be told truly, and to name the right winner.
-pub fn expect_true_story(transcript: Str, is_mother: Bool) {
-  dawn = expect_true_night(transcript, is_mother, first_eggs())
-  winner = if dawn.missed.is_empty() { "mother" } else { "thief" }
-  lines = transcript.lines()
-  expect lines[lines.size - 2].starts_with("Eggs stolen: ")
-  expect lines[lines.size - 1].starts_with("The {winner} wins.")
+pub fn expect_true_duel(transcript: Str, is_mother: Bool) {
+  outcome = expect_true_night(transcript, is_mother, first_nest())
+  winner = if outcome.missed.is_empty() { "mother" } else { "thief" }
+  closing = screen.read_dawn(transcript).closing
+  expect closing is [verdict] and verdict.starts_with("The {winner} wins.")
 }
 
 // Expects every line from dusk to dawn to be true, and to tell the player no more than their role
-// may know. Then expects the ending to list just those events, and to show the nest that was
-// tracked.
-pub fn expect_true_night(transcript: Str, is_mother: Bool, eggs: [Text]) -> Dawn {
-  (dusk, some(story)) = transcript.cut_text("she settles over her eggs.\n") else panic("no dusk")
-  (night, some(ending)) = story.cut_text("== Dawn ==\n") else panic("no dawn")
+// may know. Then expects dawn to list just those events, and to show the nest that was tracked.
+pub fn expect_true_night(transcript: Str, is_mother: Bool, nest: Nest) -> Outcome {
+  night = screen.read_night(transcript)
+  var tracker = Tracker { nest }
+  expect_true_face(night.dusk, screen.places, tracker)
+  follow_hours(night, is_mother, edit tracker)
 
-  // The mother can only fill in the swaps afterward, from the ending's list of memories.
-  var swaps =
-    ending.lines().filter(line => line.contains("the swap of")).map(line => numbers_in(line)[1])
-  var nest = Tracker { things: eggs }
-  expect dusk.lines().last_items(11).flat_map(line => cells_in(line)) == nest.face(reading_order)
-  var stolen = List<Text>(), drawn = List<Text>(), shuffle_count = 0, look_count = 0
-  var diary = List<Text>()
-  for line in night.lines() {
-    places = numbers_in(line)
-    hour = look_count + 1
-    if line.starts_with(if is_mother { "The thief trades " } else { "You trade " }) {
-      nest.carry(places, places.reversed())
-      diary.push("{hour}: the trade of {places[0]} and {places[1]}")
-      shuffle_count += 1
-    } else if line.starts_with(if is_mother { "The thief rotates " } else { "You rotate " }) {
-      half = places.size / 2 + 1
-      nest.carry([places[0]] + places[2..half], [places[1]] + places[half..])
-      diary.push("{hour}: the rotation from {places[0]} to {places[1]}")
-      shuffle_count += 1
-    } else if line.starts_with("Clack!") {
-      place = swaps.remove(0)
-      expect line == clack(nest.at(place), place, is_mother)
-      diary.push("{hour}: the swap of {nest.at(place)} at {place} for a stone")
-      if nest.at(place).strip_prefix("egg ") is some(letter) {
-        stolen.push(letter)
-        nest.things[place - 1] = "a stone for {letter}, taken from {place} in hour {hour}"
+  actions = tracker.events.map(event => event.action)
+  expect actions.count(action => action is :traded(_, _) | :rotated(_, _)) == 14
+  expect actions.count(action => action is :looked(_)) == 7
+  expect_true_dawn(night.dawn, tracker)
+}
+
+// Checks each line against what has been tracked so far, and then tracks it.
+fn follow_hours(night: Night, is_mother: Bool, edit tracker: Tracker) {
+  var rows = List<Text>()  // drawn for the look that's about to be told
+  for text in night.lines {
+    match screen.read_line(text) {
+      :shuffle(shuffle) => {
+        expect shuffle.is_yours != is_mother and shuffle.from.sorted() == shuffle.to.sorted()
+        tracker.shuffle(shuffle)
       }
-    } else if line.starts_with(if is_mother { "You lift " } else { "She lifts " }) {
-      sights = places.map(place => "{nest.at(place)} at {place}").join(", ")
-      expect line.ends_with(" {sights}.")
-      diary.push("{hour}: the sight of {sights}")
-      expect places.size == 3 and drawn == nest.face(places)
-      drawn.clear()
-      look_count += 1
-    } else if line.starts_with("   ") {
-      drawn.append(cells_in(line))
-    } else if is_mother {
-      expect line.starts_with("== Hour {hour} of 7 == ")
-        or line is "" | "Where do you lift yourself? (look N)"
-          | "The sun is rising. Where are the stones? (point A B C)"
+      :clack => {
+        place = place_of_swap(night.dawn, tracker.hour)
+        expect text == clack_line(tracker.at(place), place, is_mother)
+        tracker.swap(place)
+      }
+      :row_of_face => rows.push(text)
+      :look(look) => {
+        expect look.is_yours == is_mother
+        expect_three_true_sights(look.sights, tracker)
+        expect_true_face(screen.read_face(rows), look.sights.map(sight => sight.place), tracker)
+        rows.clear()
+        tracker.look(look)
+      }
+      else => expect not is_mother or gives_nothing_away(text, tracker.hour)
     }
   }
 
-  expect swaps.is_empty() and drawn.is_empty() and shuffle_count == 14 and look_count == 7
-  expect listed_events(ending) == diary
-  expect_true_ending(ending, nest, stolen)
+  expect rows.is_empty()
 }
 
-fn listed_events(ending: Str) -> List<Text> {
-  var events = List<Text>()
-  for line in ending.cut_text("Eggs stolen: ").0.lines() {
-    if line.cut_text(" hour ").1 is some(event) { events.push(event.trim_suffix(" (only heard)")) }
+// The mother can only fill in the swaps afterward, from dawn's list.
+fn place_of_swap(dawn: Dawn, hour: Int) -> Int {
+  for entry in dawn.entries {
+    if entry.event.hour == hour and entry.event.action is :swapped(taken) { return taken.place }
   }
 
-  events
+  panic("dawn lists no swap for a clack")
 }
 
-fn clack(taken: Str, place: Int, is_mother: Bool) -> Text {
+fn clack_line(taken: Thing, place: Int, is_mother: Bool) -> Text {
   if is_mother {
     return "Clack! A stone has been slipped into one of the places just shuffled."
   }
 
-  if taken == "a stone" { return "Clack! You've stolen back one of your own stones." }
-  "Clack! You leave a stone at {place}, and steal {taken}."
+  if taken is :stone { return "Clack! You've stolen back one of your own stones." }
+  "Clack! You leave a stone at {place}, and steal {taken.words()}."
 }
 
-fn expect_true_ending(ending: Str, nest: Tracker, stolen: [Text]) -> Dawn {
-  lines = ending.lines()
-  pointed = lines[..3].map(line => numbers_in(line)[0])
-  for at, place in pointed { expect lines[at].ends_with(" at {place}: {nest.at(place)}.") }
+fn gives_nothing_away(text: Str, hour: Int) -> Bool {
+  text.starts_with("== Hour {hour} of 7 == ")
+    or text is "" | "Where do you lift yourself? (look N)"
+      | "The sun is rising. Where are the stones? (point A B C)"
+}
 
-  // The real nest is the left one of the two that are drawn.
-  expect lines[5..14].flat_map(line => cells_in(line[..38])) == nest.face(reading_order)
+fn expect_three_true_sights(sights: [Sight], tracker: Tracker) {
+  expect sights.size == 3
+  for sight in sights { expect sight.thing == tracker.at(sight.place) }
+}
 
-  missed =
-    reading_order.sorted().filter(place => nest.at(place) == "a stone" and not pointed.has(place))
-  loot = if stolen.is_empty() { "none" } else { stolen.join(" ") }
+fn expect_true_face(face: Face, uncovered: [Int], tracker: Tracker) {
+  for place, cell in face {
+    expect cell == if uncovered.has(place) { :shown(tracker.at(place)) } else { :blank }
+  }
+}
+
+fn expect_true_dawn(dawn: Dawn, tracker: Tracker) -> Outcome {
+  expect dawn.entries.map(entry => entry.event) == tracker.events
+  expect_three_true_sights(dawn.pointed, tracker)
+  expect_true_face(dawn.real, screen.places, tracker)
+
+  pointed = dawn.pointed.map(sight => sight.place)
+  missed = screen.places.filter(place => tracker.at(place) is :stone and not pointed.has(place))
+  loot = if tracker.stolen.is_empty() { "none" } else { tracker.stolen.join(" ") }
   unfound = if missed.is_empty() { "none" } else { "at {missed.map(place => "{place}").join(" ")}" }
+  expect dawn.haul == "Eggs stolen: {loot}. Stones missed: {unfound}."
 
-  expect ending.contains("\nEggs stolen: {loot}. Stones missed: {unfound}.\n")
-  Dawn { things: nest.things, missed }
+  Outcome { nest: tracker.nest, missed }
 }

@@ -1,13 +1,11 @@
 // Where the computer points and swaps, in duels that make the choice a hard one.
 import server/scenarios
 import ../main { play_lines, with_tool }
-import ./careful_player
 import ./sample_nights { sly_night }
+import ./screen
 
 fn places_pointed_at(transcript: Str) -> List<Int> {
-  transcript.lines()
-    .filter(line => line.starts_with("She points at "))
-    .map(line => careful_player.numbers_in(line)[0])
+  screen.read_dawn(transcript).pointed.map(sight => sight.place)
 }
 
 test "a stone from an earlier hour doesn't make her sure of a stolen egg" with scenarios {
@@ -69,7 +67,7 @@ test "the thief passes when it has shuffled only its own stones" with scenarios 
       """)
     expect transcript.contains("The thief held 23 memories of 23 at dawn:")
     swaps = transcript.lines().filter(line => line.contains("the swap of"))
-    expect swaps.map(line => careful_player.numbers_in(line)[0]) == [2, 4]
+    expect swaps.map(line => screen.numbers_in(line)[0]) == [2, 4]
     expect transcript.contains("Eggs stolen: C K. ")
   })
 }

@@ -31,11 +31,11 @@ test "the thief's moves are told, with what they push out of her memory" with sc
 test "a thief may steal nothing, or steal back its own stone" with scenarios {
   with_tool(() => {
     idle = play_lines("thief --seed 1", idle_night)
-    careful_player.expect_true_story(idle, is_mother: false)
+    careful_player.expect_true_duel(idle, is_mother: false)
     expect idle.contains("Eggs stolen: none. Stones missed: none.\nThe mother wins.")
 
     muddled = play_lines("thief --seed 1", repeated("1 2 / 2 1 / swap 1", 7))
-    careful_player.expect_true_story(muddled, is_mother: false)
+    careful_player.expect_true_duel(muddled, is_mother: false)
     expect muddled.count("stolen back") == 2 and muddled.contains("Eggs stolen: A. ")
   })
 }
@@ -62,7 +62,7 @@ test "a mother who keeps track is always right, and is told nothing else" (
 ) with scenarios {
   with_tool(() => {
     transcript = play_lines("mother --memory {limit} --seed={seed}", moves.typed())
-    careful_player.expect_true_story(transcript, is_mother: true)
+    careful_player.expect_true_duel(transcript, is_mother: true)
     careful_reader.expect_true_comparison(transcript, is_mother: true)
   })
 }
@@ -71,7 +71,7 @@ test "a thief who keeps track is always right" (moves: ThiefsNight, limit: Limit
     with scenarios {
   with_tool(() => {
     transcript = play_lines("thief --memory {limit} --seed={seed}", moves.typed())
-    careful_player.expect_true_story(transcript, is_mother: false)
+    careful_player.expect_true_duel(transcript, is_mother: false)
     careful_reader.expect_true_comparison(transcript, is_mother: false)
     careful_reader.expect_true_forgetting(transcript)
   })

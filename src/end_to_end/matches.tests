@@ -5,11 +5,11 @@ import ../game { Role }
 import ../main { play_lines, with_tool }
 import ../memory { Limit }
 import ../series { Rounds }
-import ./careful_player
 import ./careful_scorer
 import ./sample_nights {
   Round, greedy_night, idle_night, repeated, sly_night, typed_match, watchful_night,
 }
+import ./screen
 
 fn expect_dusk(transcript: Str, night: Str, role: Role, limit: Str, eggs: Str) {
   letters = eggs.words().list()
@@ -104,9 +104,9 @@ test "the computer's limit follows how the round went" with scenarios {
       """)
 
     settled = rehearsal.lines().filter(line => line.starts_with("Egg "))
-    stones = settled[2..].map(line => careful_player.numbers_in(line)[2])
+    stones = settled[2..].map(line => screen.numbers_in(line)[2])
     expect stones.size == 3
-    places = stones + careful_player.reading_order.filter(place => not stones.has(place))
+    places = stones + screen.places.filter(place => not stones.has(place))
     for missed in 0..=3 {
       pointed = places[missed..missed + 3].map(place => "{place}").join(" ")
       transcript = play_lines(arguments, "{until_dawn} / point {pointed} / next")

@@ -35,6 +35,7 @@ pub type Line =
   | hour(Int)
   | shuffle(Shuffle)
   | clack
+  | row_of_face
   | look(Look)
   | forgetting(Event)
   | other
@@ -57,6 +58,8 @@ pub data Dawn {
   haul: Text,           // the line of eggs stolen and stones missed
   closing: List<Text>,  // all that's printed after that
 }
+
+pub data Night { dusk: Face, lines: List<Text>, dawn: Dawn }
 
 pub fn Thing.words(self) -> Text {
   if self is :egg(letter) { "egg {letter}" } else { "a stone" }
@@ -123,6 +126,8 @@ pub fn read_line(text: Str) -> Line {
     :shuffle(read_rotation(between(text, " an arc: ", "."), is_yours))
   } else if text.starts_with("Clack!") {
     :clack
+  } else if text.starts_with("   ") {
+    :row_of_face
   } else if text.starts_with("You lift ") or text.starts_with("She lifts ") {
     sees = if is_yours { "You lift yourself, and see " } else { "She lifts herself, and sees " }
     :look(Look { is_yours, sights: read_sights(between(text, sees, ".")) })
@@ -158,9 +163,9 @@ fn read_cell(word: Str) -> Cell? {
   }
 }
 
-fn read_face(rows: Str) -> Face {
-  cells = rows.words().filter_map(read_cell)
-  expect rows.lines().size == rows_in_face and cells.size == reading_order.size
+pub fn read_face(rows: [Text]) -> Face {
+  cells = rows.join(" ").words().filter_map(read_cell)
+  expect rows.size == rows_in_face and cells.size == reading_order.size
 
   var face = Face()
   for at, place in reading_order { face[place] = cells[at] }
@@ -179,20 +184,34 @@ fn read_entry(text: Str) -> Entry {
   Entry { event: read_event(hour, action), is_held, is_only_heard: text.ends_with(" (only heard)") }
 }
 
-// The transcript has to hold just one night.
+fn lines_of(text: Str) -> List<Text> { text.lines().map(line => copy line) }
+
+fn paragraphs(text: Str) -> List<List<Text>> { text.split_text("\n\n").map(lines_of) }
+
+// The transcript has to hold just one night, as it does for `read_dawn`.
+pub fn read_night(transcript: Str) -> Night {
+  (opening, some(rest)) =
+    transcript.cut_text("\n\nDusk falls, and she settles over her eggs.\n") else panic("no dusk")
+  Night {
+    dusk: read_face(lines_of(opening).last_items(rows_in_face)),
+    lines: lines_of(rest.cut_text("== Dawn ==\n").0),
+    dawn: read_dawn(rest),
+  }
+}
+
 pub fn read_dawn(transcript: Str) -> Dawn {
   (_, some(ending)) = transcript.cut_text("== Dawn ==\n") else panic("no dawn")
   [pointing, drawing, [_legend], comparison, listing, last_lines] =
-    ending.lines().split_where(line => line.is_empty()) else panic("dawn has other paragraphs")
+    paragraphs(ending) else panic("dawn has other paragraphs")
   rows = drawing[1..]
   Dawn {
     pointed: pointing.map(read_pointing),
     caption: drawing[0],
-    real: read_face(rows.map(row => row[..left_face_width]).join("\n")),
-    remembered: read_face(rows.map(row => row[left_face_width..]).join("\n")),
-    comparison: comparison.map(line => copy line),
+    real: read_face(rows.map(row => copy row[..left_face_width])),
+    remembered: read_face(rows.map(row => copy row[left_face_width..])),
+    comparison,
     entries: listing[1..].map(read_entry),
     haul: last_lines[0],
-    closing: last_lines[1..].map(line => copy line),
+    closing: last_lines[1..],
   }
 }
