@@ -2,7 +2,8 @@
 import ./game { Move, Phase, Role }
 import ./ring { Place, Shuffle }
 
-pub type Command = move(Move) | help | mind | score | quit
+// A line that isn't a move. Each question acts on the commands that it offers.
+pub type Command = help | mind | score | next | quit
 
 pub table Mistake | message: Str {
   unknown         | "That isn't a move. Type help for the rules, or quit to leave."
@@ -27,25 +28,22 @@ pub fn parse_role(line: Str) -> Role? {
   }
 }
 
-pub fn is_quit(line: Str) -> Bool { words_of(line) is ["quit" | "q"] }
-
-pub fn is_help(line: Str) -> Bool { words_of(line) is ["help" | "h" | "?"] }
-
-fn is_mind(line: Str) -> Bool { words_of(line) is ["mind"] }
-
-pub fn is_score(line: Str) -> Bool { words_of(line) is ["score"] }
-
-pub fn is_next(line: Str) -> Bool { line.is_blank() or words_of(line) is ["next"] }
+pub fn parse_command(line: Str) -> Command? {
+  if line.is_blank() { return :next }
+  match words_of(line) {
+    ["help" | "h" | "?"] => :help
+    ["mind"] => :mind
+    ["score"] => :score
+    ["next"] => :next
+    ["quit" | "q"] => :quit
+    else => none
+  }
+}
 
 // A line of bare numbers is read as the kind of move that the phase calls for.
-pub fn parse(line: Str, phase: Phase) -> Command {
-  if is_quit(line) { return :quit }
-  if is_help(line) { return :help }
-  if is_mind(line) { return :mind }
-  if is_score(line) { return :score }
-
+pub fn parse_move(line: Str, phase: Phase) -> Move {
   words = words_of(line)
-  :move(match words {
+  match words {
     ["rotate" | "r", ..] => parse_rotate(words[1..])
     ["trade" | "t", ..] => parse_trade(words[1..])
     ["swap" | "s", ..] => parse_swap(words[1..])
@@ -59,7 +57,7 @@ pub fn parse(line: Str, phase: Phase) -> Command {
       :pointing | :over(_) => parse_point(words)
     }
     else => fail Mistake.unknown
-  })
+  }
 }
 
 fn parse_place(word: Str) -> Place {

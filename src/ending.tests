@@ -100,7 +100,7 @@ test "an egg stays in doubt if the stone that she found may be from an earlier c
   ]
   var duel = Duel(:thief, 24, 12)
   for line in hours.join(",").split(',') {
-    :move(move) = commands.parse(line, duel.game.phase) else panic("each line is a move")
+    move = commands.parse_move(line, duel.game.phase)
     _ = duel.play(move)
   }
 

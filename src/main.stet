@@ -39,7 +39,7 @@ fn ask(edit input: io.Reader, question: Str) -> Text {
 fn ask_role(edit input: io.Reader) -> Role {
   loop {
     line = ask(edit input, narration.role_question)
-    if commands.is_quit(line) { fail Left {} }
+    if commands.parse_command(line) == :quit { fail Left {} }
     if commands.parse_role(line) is some(role) { return role }
   }
 }
@@ -68,26 +68,25 @@ fn take_turn(edit duel: Duel, series: read Series?, edit input: io.Reader) {
 
   // Asking costs nothing. Only a move that was typed is tried, on the duel as the turn found it.
   claim before make_move(tried_on, move) {
-    identical(tried_on, old duel) and last commands.parse returned :move(typed) and typed == move
+    identical(tried_on, old duel) and last commands.parse_move returned typed and typed == move
   }
 
   claim if succeeds { make_move returned _ } else { identical(duel, old duel) }
 
   loop {
     line = ask(edit input, narration.prompt(duel.game))
-    command = commands.parse(line, duel.game.phase) catch mistake {
-      Console.print(mistake.message)
-      continue
-    }
+    match commands.parse_command(line) {
+      some(:help) if series is none => Console.print(narration.help(duel))
+      some(:help) => Console.print(series_narration.help(duel))
+      some(:mind) => Console.print(narration.tell_mind(duel.mind()))
+      some(:score) if series is some(so_far) => print_score(so_far)
+      some(:quit) => fail Left {}
+      else => {
+        move = commands.parse_move(line, duel.game.phase) catch mistake {
+          Console.print(mistake.message)
+          continue
+        }
 
-    match command {
-      :help if series is none => Console.print(narration.help(duel))
-      :help => Console.print(series_narration.help(duel))
-      :mind => Console.print(narration.tell_mind(duel.mind()))
-      :score if series is some(so_far) => print_score(so_far)
-      :score => Console.print(commands.Mistake.unknown.message)
-      :quit => fail Left {}
-      :move(move) => {
         make_move(edit duel, move) catch reason {
           Console.print(narration.refusal(reason))
           continue
@@ -126,10 +125,13 @@ fn play_duel(take duel: Duel, edit input: io.Reader) {
 fn wait_for_next(series: Series, edit input: io.Reader) {
   loop {
     line = ask(edit input, series_narration.ready_question(series))
-    if commands.is_next(line) { return }
-    if commands.is_quit(line) { fail Left {} }
-    if commands.is_help(line) { Console.print(series_narration.instructions) }
-    if commands.is_score(line) { print_score(series) }
+    match commands.parse_command(line) {
+      some(:next) => return
+      some(:help) => Console.print(series_narration.instructions)
+      some(:score) => print_score(series)
+      some(:quit) => fail Left {}
+      some(:mind) | none => {}
+    }
   }
 }
 
