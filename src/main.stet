@@ -12,7 +12,7 @@ import ./ending
 import ./game { Accusation, Move, Role }
 import ./memory { Limit }
 import ./narration
-import ./series { Rounds, Series }
+import ./series { Rounds, Score, Series }
 import ./series_narration
 
 claim never uses Duel.play except [make_move]
@@ -26,6 +26,9 @@ data Options {
 }
 
 Options is cli.Cli { role as "ROLE" }
+
+// What a night needs to know of the duel or the match that it's part of. A duel has no score.
+data Contest { instructions: Str, score: Score? = none }
 
 // The player has typed quit, or their input has ended.
 type Left {}
@@ -58,10 +61,10 @@ fn make_move(edit duel: Duel, move: Move) {
   if duel.play(move) is some(report) { Console.print(narration.tell(report, duel.player)) }
 }
 
-fn print_score(series: Series) { Console.print(series_narration.score_line(series.score())) }
+fn print_score(score: Score) { Console.print(series_narration.score_line(score)) }
 
-// Keeps asking until the player has made a legal move. A single duel has no series.
-fn take_turn(edit duel: Duel, series: read Series?, edit input: io.Reader) {
+// Keeps asking until the player has made a legal move.
+fn take_turn(edit duel: Duel, contest: Contest, edit input: io.Reader) {
   require duel.game.phase.mover() == duel.player
 
   claim duel.is_same_night(old duel)
@@ -76,10 +79,9 @@ fn take_turn(edit duel: Duel, series: read Series?, edit input: io.Reader) {
   loop {
     line = ask(edit input, narration.prompt(duel.game))
     match commands.parse_command(line) {
-      some(:help) if series is none => Console.print(narration.help(duel))
-      some(:help) => Console.print(series_narration.help(duel))
+      some(:help) => Console.print(narration.help(contest.instructions, duel))
       some(:mind) => Console.print(narration.tell_mind(duel.mind()))
-      some(:score) if series is some(so_far) => print_score(so_far)
+      some(:score) if contest.score is some(score) => print_score(score)
       some(:quit) => fail Left {}
       else => {
         move = commands.parse_move(line, duel.game.phase) catch mistake {
@@ -99,7 +101,7 @@ fn take_turn(edit duel: Duel, series: read Series?, edit input: io.Reader) {
 }
 
 // Plays from dusk until the mother has pointed.
-fn play_night(edit duel: Duel, series: read Series?, edit input: io.Reader) -> Accusation {
+fn play_night(edit duel: Duel, contest: Contest, edit input: io.Reader) -> Accusation {
   claim if succeeds { duel.game.phase == :over(result) }
   claim duel.is_same_night(old duel)
 
@@ -110,14 +112,15 @@ fn play_night(edit duel: Duel, series: read Series?, edit input: io.Reader) -> A
     if duel.is_computers_turn() {
       make_move(edit duel, duel.computer_move()) catch _ { never }
     } else {
-      take_turn(edit duel, series, edit input)
+      take_turn(edit duel, contest, edit input)
     }
   }
 }
 
 fn play_duel(take duel: Duel, edit input: io.Reader) {
-  Console.print(narration.opening(duel))
-  accusation = play_night(edit duel, none, edit input)
+  Console.print(narration.opening(narration.rules))
+  Console.print("\n{narration.dusk(duel)}")
+  accusation = play_night(edit duel, Contest { instructions: narration.rules }, edit input)
   Console.print(ending.tell(duel, accusation))
   Console.print(ending.verdict(duel, accusation))
 }
@@ -128,7 +131,7 @@ fn wait_for_next(series: Series, edit input: io.Reader) {
     match commands.parse_command(line) {
       some(:next) => return
       some(:help) => Console.print(series_narration.instructions)
-      some(:score) => print_score(series)
+      some(:score) => print_score(series.score())
       some(:quit) => fail Left {}
       some(:mind) | none => {}
     }
@@ -136,16 +139,17 @@ fn wait_for_next(series: Series, edit input: io.Reader) {
 }
 
 fn play_series(edit series: Series, edit input: io.Reader) {
-  Console.print(series_narration.opening)
+  Console.print(narration.opening(series_narration.instructions))
   while not series.is_over() {
     if series.night() > 1 { wait_for_next(series, edit input) }
 
     var duel = series.begin_night()
     Console.print(series_narration.dusk(series, duel))
-    accusation = play_night(edit duel, series, edit input)
+    contest = Contest { instructions: series_narration.instructions, score: series.score() }
+    accusation = play_night(edit duel, contest, edit input)
     Console.print(ending.tell(duel, accusation))
     for settled in series.end_night(duel) { Console.print(series_narration.settlement(settled)) }
-    print_score(series)
+    print_score(series.score())
   }
 
   Console.print(series_narration.verdict(series.score(), series.seed))
@@ -158,7 +162,7 @@ fn play(options: Options) {
   if options.rounds is some(rounds) {
     var series = Series(role, options.memory, seed, rounds)
     play_series(edit series, edit input) catch Left(left) {
-      print_score(series)
+      print_score(series.score())
       fail left
     }
   } else {

@@ -5,7 +5,7 @@ import ./game { Action, Game, Hour, Refusal, Role, Sight }
 import ./nest { Thing }
 import ./ring { Place, Shuffle }
 
-pub const title = "STONES IN THE EGG RING"
+const title = "STONES IN THE EGG RING"
 
 pub const rules = """
   An oviraptor broods twelve eggs in a ring. In each of the night's seven hours:
@@ -28,16 +28,16 @@ pub const rules = """
 
 pub const role_question = "Will you be the mother or the thief?"
 
-pub fn briefing(duel: Duel) -> Text {
+fn briefing(duel: Duel) -> Text {
   """
     You are the {duel.player}. The {duel.player.opponent()} holds at most {memories(duel.memory.limit)}.
     Each shuffle, swap or look takes one. Old ones fade first, but stones linger.
     """
 }
 
-pub fn help(duel: Duel) -> Text { "{rules}\n\n{briefing(duel)}" }
+pub fn opening(instructions: Str) -> Text { "{title}\n\n{instructions}" }
 
-pub fn opening(duel: Duel) -> Text { "{title}\n\n{rules}\n\n{dusk(duel)}" }
+pub fn help(instructions: Str, duel: Duel) -> Text { "{instructions}\n\n{briefing(duel)}" }
 
 pub fn dusk(duel: Duel) -> Text {
   face = drawing.clock_face(place => drawing.cell(Thing.egg(duel.game.dusk.at(place)))).join("\n")

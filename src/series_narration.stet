@@ -16,10 +16,6 @@ const match_rules = """
 
 pub const instructions = "{narration.rules}\n\n{match_rules}"
 
-pub const opening = "{narration.title}\n\n{instructions}"
-
-pub fn help(duel: Duel) -> Text { "{instructions}\n\n{narration.briefing(duel)}" }
-
 pub fn dusk(series: Series, duel: Duel) -> Text {
   "\n== Night {series.night()} of {series.night_count()} ==\n{narration.dusk(duel)}"
 }
