@@ -99,9 +99,9 @@ pub proof fn acts_only_on_held_memories(a: Duel, b: Duel) {
 }
 
 // A computer that has forgotten nothing is never wrong about the nest, and has remembered or
-// suspects every stone. With room for 24 memories, that's always so.
+// suspects every stone. With room for the longest night, that's always so.
 pub proof fn is_never_wrong_unless_it_forgets(duel: Duel, place: Place) {
-  require duel.memory.held.size == duel.game.history.size or duel.memory.limit >= 24
+  require duel.memory.held.size == duel.game.history.size or duel.memory.limit >= game.max_events
 
   claim if picture.imagine(duel.memory.held) returns imagined {
     spec belief = imagined.at(place)

@@ -8,6 +8,13 @@ pub const hour_count = 7
 // The thief can't swap in two hours running, nor in the last, so a night has room for no more.
 pub const stone_count = hour_count / 2
 
+const shuffles_and_looks_per_hour = 3
+
+// A night's events are its 14 shuffles, its 7 looks and up to 3 swaps.
+pub const max_events = shuffles_and_looks_per_hour * hour_count + stone_count
+
+claim max_events == 24  // This is the number that players are given.
+
 pub type Hour = Int where 1 <= it <= hour_count
 pub type Role = mother | thief
 pub type Accusation = [Place; stone_count]
@@ -50,13 +57,13 @@ pub type Game {
     }
   }
 
-  // A night has at most 24 events, so a memory of that many never forgets.
-  claim @history.size <= 24
+  // A memory with room for this many events never forgets.
+  claim @history.size <= max_events
 
   // The rest says how far the night has come, which is why those hold.
   claim every event in @history { event.hour <= @hour }
   claim @history.size - swap_count(@history)
-    == 3 * (@hour - 1) + match @phase {
+    == shuffles_and_looks_per_hour * (@hour - 1) + match @phase {
       :first_shuffle => 0
       :second_shuffle => 1
       :swapping | :looking => 2

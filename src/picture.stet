@@ -230,7 +230,3 @@ fn see(edit picture: Picture, sight: Sight, hour: Hour) {
 
   picture.set(sight.place, Belief { glimpse: Glimpse { thing: sight.thing, hour } })
 }
-
-pub fn stone_places(picture: Picture) -> List<Place> {
-  ring.places.filter(place => picture.at(place).is_stone())
-}

@@ -2,6 +2,15 @@ import ./sample_events { clacked, looked, shuffled, swapped }
 
 fn stone_at_2() -> Event { looked(1, 2, [:egg(:a), :stone, :egg(:c)]) }
 
+pub fn stone_places(picture: Picture) -> List<Place> {
+  ring.places.filter(place => picture.at(place).is_stone())
+}
+
+fn suspects(events: [Event]) -> List<Place> {
+  picture = imagine(events)
+  ring.places.filter(place => not picture.at(place).suspected.is_empty())
+}
+
 test "nothing is imagined without a memory" {
   expect imagine([]).items.all(belief => belief == Belief {})
 }
@@ -9,11 +18,6 @@ test "nothing is imagined without a memory" {
 test "a sight follows the shuffles that are remembered, and no others" {
   expect stone_places(imagine([stone_at_2(), shuffled(2, 2, 5), shuffled(2, 5, 6)])) == [6]
   expect stone_places(imagine([stone_at_2(), shuffled(2, 5, 6)])) == [2]
-}
-
-fn suspects(events: [Event]) -> List<Place> {
-  picture = imagine(events)
-  ring.places.filter(place => not picture.at(place).suspected.is_empty())
 }
 
 test "a clack casts suspicion on what was shuffled that hour, wherever it goes next" {

@@ -9,7 +9,6 @@ import ./ring { Place }
 
 const max_rounds = 4
 const limit_step = 2
-const limit_that_never_forgets = 24
 
 pub type Rounds = Int where 1 <= it <= max_rounds
 pub type NightCount = Int where 0 <= it <= 2 * max_rounds
@@ -137,7 +136,7 @@ pub fn Series.end_night(edit self, duel: Duel) -> List<Settlement> {
     spec gain = @score().lead() - (old @score_before_round).lead()
     @score_before_round == @score()
       and @limit
-        == if gain > 0 and old @limit < 24 {
+        == if gain > 0 and old @limit < game.max_events {
           old @limit + 2
         } else if gain < 0 {
           if old @limit <= 2 { 1 } else { old @limit - 2 }
@@ -165,9 +164,10 @@ pub fn Series.end_night(edit self, duel: Duel) -> List<Settlement> {
   settlements
 }
 
-// The computer's limit after a round in which this much was scored.
+// The computer's limit after a round in which this much was scored. One that never forgets has no
+// need to rise.
 fn next_limit(limit: Limit, round: Score) -> Limit {
-  if round.player > round.computer and limit < limit_that_never_forgets {
+  if round.player > round.computer and limit < game.max_events {
     limit + limit_step
   } else if round.player < round.computer {
     max(limit - limit_step, 1)
