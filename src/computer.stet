@@ -39,7 +39,7 @@ pub spec fn wins(accusation: Accusation, dusk: Layout, history: [Event]) -> Bool
 // Whether the night could have gone in some way that fits all of these memories, and lets her win.
 pub spec fn could_win(accusation: Accusation, memories: [Event], dusk: Layout) -> Bool {
   any history: List<Event> {
-    picture.is_whole_account(memories, dusk, history) and wins(accusation, dusk, history)
+    replay.is_her_account(memories, dusk, history) and wins(accusation, dusk, history)
   }
 }
 
@@ -47,7 +47,7 @@ pub spec fn could_win(accusation: Accusation, memories: [Event], dusk: Layout) -
 // enough for the stones.
 pub spec fn is_hopeful(accusation: Accusation, memories: [Event]) -> Bool {
   every dusk: Layout, history: List<Event>, winning: Accusation {
-    if deduction.is_her_account(memories, dusk, history) and wins(winning, dusk, history) {
+    if replay.is_her_account(memories, dusk, history) and wins(winning, dusk, history) {
       could_win(accusation, memories, dusk)
     }
   }
@@ -157,13 +157,12 @@ fn choose_accusation(memories: [Event], edit dice: Rng) -> Accusation {
 
   // If she has forgotten nothing, the real stones are among the possible, and a choice finds them.
   prove every dusk: Layout, history: List<Event>, winning: Accusation {
-    if deduction.is_her_account(memories, dusk, history) and wins(winning, dusk, history) {
+    if replay.is_her_account(memories, dusk, history) and wins(winning, dusk, history) {
       any choice in choices {
         any stones in possible { finds_all(choice, stones) }
       }
     }
   } by {
-    prove picture.is_whole_account(memories, dusk, history)
     prove every stones in possible {
       if deduction.are_left_by(stones, dusk, history) {
         any choice in choices { finds_all(choice, stones) }

@@ -10,13 +10,6 @@ import ./ring { Place, Ring }
 // Whether each place has a stone.
 pub type Stones = Ring<Bool>
 
-// Whether the events are all of a possible night's history, as the mother perceived it.
-pub spec fn is_her_account(events: [Event], dusk: Layout, history: [Event]) -> Bool {
-  replay.is_possible(dusk, history)
-    and events.size == history.size
-    and every at, event in events { event == Role.mother.perceive(history[at]) }
-}
-
 pub spec fn are_left_by(stones: Stones, dusk: Layout, history: [Event]) -> Bool {
   every place: Place {
     stones.at(place) == (replay.lying_at(dusk, history, place) is :stone(_))
@@ -26,7 +19,7 @@ pub spec fn are_left_by(stones: Stones, dusk: Layout, history: [Event]) -> Bool 
 // Whether some night that fits all the events leaves just these stones.
 pub spec fn could_be_left(stones: Stones, events: [Event], dusk: Layout) -> Bool {
   any history: List<Event> {
-    is_her_account(events, dusk, history) and are_left_by(stones, dusk, history)
+    replay.is_her_account(events, dusk, history) and are_left_by(stones, dusk, history)
   }
 }
 
@@ -35,7 +28,7 @@ pub spec fn could_be_left(stones: Stones, events: [Event], dusk: Layout) -> Bool
 pub fn possible_stones(events: [Event]) -> List<Stones> {
   // If nothing is missing, the real stones are listed, and each entry could be the real one.
   claim every dusk: Layout, history: List<Event> {
-    if is_her_account(events, dusk, history) {
+    if replay.is_her_account(events, dusk, history) {
       (any stones in result { are_left_by(stones, dusk, history) })
         and every stones in result { could_be_left(stones, events, dusk) }
     }
@@ -46,13 +39,13 @@ pub fn possible_stones(events: [Event]) -> List<Stones> {
 
   for at in 0..events.size {
     invariant every dusk: Layout, history: List<Event> {
-      if is_her_account(events, dusk, history) {
+      if replay.is_her_account(events, dusk, history) {
         any stones in possible { are_left_by(stones, dusk, history[..at]) }
       }
     }
 
     invariant every dusk: Layout, history: List<Event> {
-      if is_her_account(events, dusk, history) {
+      if replay.is_her_account(events, dusk, history) {
         every stones in possible { could_be_left(stones, events[..at], dusk) }
       }
     }
@@ -84,19 +77,19 @@ fn outcomes(stones: Stones, events: [Event], at: Int) -> List<Stones> {
   require 0 <= at < events.size
 
   claim every dusk: Layout, history: List<Event> {
-    if is_her_account(events, dusk, history) and are_left_by(stones, dusk, history[..at]) {
+    if replay.is_her_account(events, dusk, history) and are_left_by(stones, dusk, history[..at]) {
       any outcome in result { are_left_by(outcome, dusk, history[..at + 1]) }
     }
   }
 
   claim every dusk: Layout, history: List<Event> {
-    if is_her_account(events, dusk, history) and could_be_left(stones, events[..at], dusk) {
+    if replay.is_her_account(events, dusk, history) and could_be_left(stones, events[..at], dusk) {
       every outcome in result { could_be_left(outcome, events[..at + 1], dusk) }
     }
   } by {
     prove every outcome in result { could_be_left(outcome, events[..at + 1], dusk) } by {
       prove every other: List<Event> {
-        if is_her_account(events[..at], dusk, other) and are_left_by(stones, dusk, other) {
+        if replay.is_her_account(events[..at], dusk, other) and are_left_by(stones, dusk, other) {
           could_be_left(outcome, events[..at + 1], dusk)
         }
       } by {

@@ -1,10 +1,10 @@
 // A game between the player and the computer, and what each of them gets to know of it.
 import ./computer
-import ./deduction
 import ./game { Accusation, Event, Game, Move, Role }
 import ./memory { Limit, Memory }
 import ./nest { Nest }
 import ./picture
+import ./replay
 import ./ring { Place }
 
 pub type Duel {
@@ -69,7 +69,7 @@ pub fn Duel.computer_move(self) -> Move {
     computer.could_win(accusation, @memory.held, @game.dusk)
   } by {
     game.mother_can_always_win(@game)
-    prove deduction.is_her_account(@memory.held, @game.dusk, @game.history)
+    prove replay.is_her_account(@memory.held, @game.dusk, @game.history)
     prove any winning: Accusation { computer.wins(winning, @game.dusk, @game.history) }
   }
 
@@ -114,7 +114,7 @@ pub proof fn is_never_wrong_unless_it_forgets(duel: Duel, place: Place) {
     imagined.at(place).is_stone() == (duel.game.nest.at(place) is :stone)
   }
 
-  prove picture.is_whole_account(duel.memory.held, duel.game.dusk, duel.game.history)
+  prove replay.is_whole_account(duel.memory.held, duel.game.dusk, duel.game.history)
 }
 
 // The player sees each memory as their own role would, or the thief's would give its swaps away.

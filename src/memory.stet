@@ -48,14 +48,9 @@ fn vividness(event: Event) -> Int {
 pub fn Memory.witness(edit self, event: Event) -> Event? {
   claim @limit == old @limit
 
-  // It forgets only when it must, and then only one thing. Nothing gets in but the new event.
+  // It forgets only when it must, and otherwise just adds the new event.
   claim (result is none) == (old @held.size < @limit)
   claim if result is none { @held == old @held + [event] }
-  claim if result is some(dropped) {
-    any at in 0..@limit {
-      (old @held)[at] == dropped and @held == (old @held)[..at] + (old @held)[at + 1..] + [event]
-    }
-  }
 
   // It favors what's recent: only the sight of a stone outlasts something from a later hour.
   claim if result is some(dropped) {
@@ -73,7 +68,7 @@ pub fn Memory.witness(edit self, event: Event) -> Event? {
     }
   }
 
-  // The faintest goes, and of those that are as faint, the oldest.
+  // Just one memory makes way for the new event: the faintest, and of those, the oldest.
   claim if result is some(dropped) {
     any at, faintest in old @held {
       faintest == dropped

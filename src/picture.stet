@@ -1,6 +1,6 @@
 // The nest as someone imagines it from the events that they remember. A picture is worked out
 // afresh for each decision, since one that was kept would carry traces of dropped memories.
-import ./game { Event, Hour, Role, Sight }
+import ./game { Event, Hour, Sight }
 import ./nest { Layout, Thing }
 import ./replay { Tracked }
 import ./ring { Place, Ring }
@@ -39,17 +39,6 @@ pub spec fn fits(picture: Picture, dusk: Layout, history: [Event]) -> Bool {
   every place: Place {
     picture.at(place).fits(replay.lying_at(dusk, history, place))
   }
-}
-
-spec fn is_memory_of(event: Event, real: Event) -> Bool {
-  event == real or event == Role.mother.perceive(real)
-}
-
-// Whether the events are all of a real night's history, as one side or the other perceived it.
-pub spec fn is_whole_account(events: [Event], dusk: Layout, history: [Event]) -> Bool {
-  replay.is_possible(dusk, history)
-    and events.size == history.size
-    and every at, event in events { is_memory_of(event, history[at]) }
 }
 
 pub spec fn has_no_suspects(picture: Picture) -> Bool {
@@ -104,7 +93,7 @@ spec fn is_grounded(picture: Picture, events: [Event], count: Int) -> Bool {
 pub fn imagine(events: [Event]) -> Picture {
   // If nothing is missing, the picture isn't wrong about any place.
   claim every dusk: Layout, history: List<Event> {
-    if is_whole_account(events, dusk, history) { fits(result, dusk, history) }
+    if replay.is_whole_account(events, dusk, history) { fits(result, dusk, history) }
   }
 
   // Whatever is missing, nothing is made up, and no stone that's remembered is left out.
@@ -116,7 +105,7 @@ pub fn imagine(events: [Event]) -> Picture {
   var picture: Picture = Ring { items: [Belief {}; ring.place_count] }
   for at in 0..events.size {
     invariant every dusk: Layout, history: List<Event> {
-      if is_whole_account(events, dusk, history) { fits(picture, dusk, history[..at]) }
+      if replay.is_whole_account(events, dusk, history) { fits(picture, dusk, history[..at]) }
     }
 
     take_in(edit picture, events, at)
@@ -129,7 +118,7 @@ fn take_in(edit picture: Picture, events: [Event], at: Int) {
   require 0 <= at < events.size
 
   claim every dusk: Layout, history: List<Event> {
-    if is_whole_account(events, dusk, history) and fits(old picture, dusk, history[..at]) {
+    if replay.is_whole_account(events, dusk, history) and fits(old picture, dusk, history[..at]) {
       fits(picture, dusk, history[..at + 1])
     }
   }

@@ -1,6 +1,6 @@
 // What a night's history says about the nest, to someone who keeps perfect track. It's only for
 // claims, and shares no code with the nest or with the computer's picture of it.
-import ./game { Event, Hour }
+import ./game { Event, Hour, Role }
 import ./nest { Egg, Layout, Theft, Thing }
 import ./ring { Place }
 
@@ -53,6 +53,21 @@ pub spec fn can_follow(dusk: Layout, earlier: [Event], event: Event) -> Bool {
 
 pub spec fn is_possible(dusk: Layout, history: [Event]) -> Bool {
   every at, event in history { can_follow(dusk, history[..at], event) }
+}
+
+// Whether the events are all of a possible night's history, though a swap may be only its clack.
+// That's all that a picture needs, so its claims serve both roles.
+pub spec fn is_whole_account(events: [Event], dusk: Layout, history: [Event]) -> Bool {
+  is_possible(dusk, history) and events.size == history.size and every at, event in events {
+    event == history[at] or event == Role.mother.perceive(history[at])
+  }
+}
+
+// The mother's whole account has only clacks. Her deduction needs that too, since it tries a swap
+// at every place shuffled, and just one of those would fit an account that said where it was.
+pub spec fn is_her_account(events: [Event], dusk: Layout, history: [Event]) -> Bool {
+  is_whole_account(events, dusk, history)
+    and every event in events { event.action is not :swapped(_) }
 }
 
 // Each stone was left by a swap, and no two in the same hour.

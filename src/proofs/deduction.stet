@@ -3,7 +3,7 @@ part of deduction
 
 // Two nights that she can't tell apart differ only in which eggs have become stones.
 proof fn eggs_agree(events: [Event], dusk: Layout, a: [Event], b: [Event], place: Place) {
-  require is_her_account(events, dusk, a) and is_her_account(events, dusk, b)
+  require replay.is_her_account(events, dusk, a) and replay.is_her_account(events, dusk, b)
 
   claim if replay.lying_at(dusk, a, place) is :egg(one)
       and replay.lying_at(dusk, b, place) is :egg(other) {
@@ -26,7 +26,7 @@ proof fn extends(
   next: Event,
 ) {
   require 0 <= at < events.size <= 1 << 48
-  require is_her_account(events[..at], dusk, other)
+  require replay.is_her_account(events[..at], dusk, other)
   require replay.can_follow(dusk, other, next) and events[at] == Role.mother.perceive(next)
   require are_left_by(outcome, dusk, other + [next])
 
@@ -45,8 +45,8 @@ proof fn goes_on(
   other: [Event],
 ) {
   require 0 <= at < events.size <= 1 << 48
-  require is_her_account(events, dusk, history)
-  require is_her_account(events[..at], dusk, other) and are_left_by(stones, dusk, other)
+  require replay.is_her_account(events, dusk, history)
+  require replay.is_her_account(events[..at], dusk, other) and are_left_by(stones, dusk, other)
   require may_become(stones, outcome, events, at)
 
   claim could_be_left(outcome, events[..at + 1], dusk)
