@@ -1,0 +1,94 @@
+// Where the computer looks and points, as the mother.
+part of computer
+
+fn choose_look(memories: [Event], hour: Hour, edit dice: Rng) -> Place {
+  imagined = picture.imagine(memories)
+  best_first(ring.places, edit dice, center => {
+    game.uncovered(center).sum(place => curiosity(imagined.at(place), hour))
+  })[0]
+}
+
+// How much the mother wants to see a place. She goes back to a stone as the sight of it grows old.
+fn curiosity(belief: Belief, now: Hour) -> Int {
+  if belief.stone() is some(glimpse) { 3 * (now - glimpse.hour) } else { doubt(belief) }
+}
+
+fn doubt(belief: Belief) -> Int {
+  if belief.is_in_doubt() { 6 } else if belief.glimpse is none { 2 } else { 0 }
+}
+
+// She takes the first choice of suspects that can win. If she has forgotten so much that none can,
+// she goes by her ranking alone.
+fn choose_accusation(memories: [Event], edit dice: Rng) -> Accusation {
+  claim result[0] != result[1] and result[1] != result[2] and result[0] != result[2]
+  claim if picture.imagine(memories) returns recalled { follows_picture(result, recalled) }
+  claim is_hopeful(result, memories)
+
+  imagined = picture.imagine(memories)
+  ranked = best_first(ring.places, edit dice, place => suspicion(imagined.at(place)))
+  prove every place: Place { ranked.has(place) } by { prove ring.places[place - 1] == place }
+  prove is_ranking(ranked, imagined)
+  best = [ranked[0], ranked[1], ranked[2]]
+  choices = triples(ranked).filter(choice => may_replace(choice, best, imagined))
+  possible = deduction.possible_stones(memories)
+
+  // If she has forgotten nothing, the real stones are among the possible, and a choice finds them.
+  prove every dusk: Layout, history: List<Event>, winning: Accusation {
+    if replay.is_her_account(memories, dusk, history) and wins(winning, dusk, history) {
+      any choice in choices {
+        any stones in possible { finds_all(choice, stones) }
+      }
+    }
+  } by {
+    prove every stones in possible {
+      if deduction.are_left_by(stones, dusk, history) {
+        any choice in choices { finds_all(choice, stones) }
+      }
+    } by {
+      prove choices.has(choice_for(stones, ranked, imagined, winning))
+    }
+  }
+
+  chosen =
+    choices.first_where(choice => possible.any(stones => finds_all(choice, stones))) else best
+  proof keeps_to_picture(chosen, ranked, imagined)
+  prove every dusk: Layout, stones: Stones {
+    if deduction.could_be_left(stones, memories, dusk) and finds_all(chosen, stones) {
+      could_win(chosen, memories, dusk)
+    }
+  }
+
+  chosen
+}
+
+// Lists every way to take three of the places, with those that come earlier tried first.
+fn triples(places: [Place]) -> List<Accusation> {
+  claim every triple: Accusation {
+    if places.has(triple[0]) and places.has(triple[1]) and places.has(triple[2]) {
+      result.has(triple)
+    }
+  }
+
+  places.flat_map(a => places.flat_map(b => places.map(c => [a, b, c])))
+}
+
+// One suspect is as good as another, but the rest of her ranking stands.
+fn may_replace(choice: Accusation, best: Accusation, imagined: Picture) -> Bool {
+  [a, b, c] = choice
+  a != b and b != c and a != c and [0, 1, 2].all(at => {
+    choice[at] == best[at]
+      or (imagined.at(choice[at]).is_in_doubt() and imagined.at(best[at]).is_in_doubt())
+  })
+}
+
+fn finds_all(accusation: Accusation, stones: Stones) -> Bool {
+  claim result == every place: Place { accusation.has(place) or not stones.at(place) }
+
+  ring.places.all(place => accusation.has(place) or not stones.at(place))
+}
+
+// How much the mother wants to point at a place: stones first, the freshest sight leading, and then
+// whatever she doubts most.
+fn suspicion(belief: Belief) -> Int {
+  if belief.stone() is some(glimpse) { 100 + glimpse.hour } else { doubt(belief) }
+}
