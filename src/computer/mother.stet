@@ -25,43 +25,30 @@ fn choose_accusation(memories: [Event], edit dice: Rng) -> Accusation {
   claim is_hopeful(result, memories)
 
   imagined = picture.imagine(memories)
-  ranked = best_first(ring.places, edit dice, place => suspicion(imagined.at(place)))
-  prove every place: Place { ranked.has(place) } by { prove ring.places[place - 1] == place }
-  prove is_ranking(ranked, imagined)
+  ranked = rank_places(imagined, edit dice)
   best = [ranked[0], ranked[1], ranked[2]]
-  choices = triples(ranked).filter(choice => may_replace(choice, best, imagined))
+  choices =
+    triples(ranked).filter(choice => has_no_repeats(choice) and may_replace(choice, best, imagined))
   possible = deduction.possible_stones(memories)
-
-  // If she has forgotten nothing, the real stones are among the possible, and a choice finds them.
-  prove every dusk: Layout, history: List<Event>, winning: Accusation {
-    if replay.is_her_account(memories, dusk, history) and wins(winning, dusk, history) {
-      any choice in choices {
-        any stones in possible { finds_all(choice, stones) }
-      }
-    }
-  } by {
-    prove every stones in possible {
-      if deduction.are_left_by(stones, dusk, history) {
-        any choice in choices { finds_all(choice, stones) }
-      }
-    } by {
-      prove choices.has(choice_for(stones, ranked, imagined, winning))
-    }
-  }
-
   chosen =
     choices.first_where(choice => possible.any(stones => finds_all(choice, stones))) else best
-  proof keeps_to_picture(chosen, ranked, imagined)
-  prove every dusk: Layout, stones: Stones {
-    if deduction.could_be_left(stones, memories, dusk) and finds_all(chosen, stones) {
-      could_win(chosen, memories, dusk)
-    }
-  }
 
+  proof keeps_to_picture(chosen, ranked, imagined)
+  proof keeps_hope(chosen, choices, possible, ranked, imagined, memories)
   chosen
 }
 
-// Lists every way to take three of the places, with those that come earlier tried first.
+// Lists every place, starting with those that she most wants to point at.
+fn rank_places(imagined: Picture, edit dice: Rng) -> List<Place> {
+  claim is_ranking(result, imagined) by {
+    prove every place: Place { result.has(place) } by { prove ring.places[place - 1] == place }
+  }
+
+  best_first(ring.places, edit dice, place => suspicion(imagined.at(place)))
+}
+
+// Lists every sequence of three of the places, even those that repeat one. Earlier places are tried
+// first.
 fn triples(places: [Place]) -> List<Accusation> {
   claim every triple: Accusation {
     if places.has(triple[0]) and places.has(triple[1]) and places.has(triple[2]) {
@@ -72,10 +59,14 @@ fn triples(places: [Place]) -> List<Accusation> {
   places.flat_map(a => places.flat_map(b => places.map(c => [a, b, c])))
 }
 
+fn has_no_repeats(choice: Accusation) -> Bool {
+  [a, b, c] = choice
+  a != b and b != c and a != c
+}
+
 // One suspect is as good as another, but the rest of her ranking stands.
 fn may_replace(choice: Accusation, best: Accusation, imagined: Picture) -> Bool {
-  [a, b, c] = choice
-  a != b and b != c and a != c and [0, 1, 2].all(at => {
+  [0, 1, 2].all(at => {
     choice[at] == best[at]
       or (imagined.at(choice[at]).is_in_doubt() and imagined.at(best[at]).is_in_doubt())
   })
