@@ -1,6 +1,17 @@
 // Where the computer looks and points, as the mother.
 part of computer
 
+// A look is worth the sum of its three places, and an egg that she trusts adds nothing. One suspect
+// is worth a whole look at unseen places. So is a stone that she last saw two hours ago, since she
+// may soon forget it. These ratios decide where she looks, so changing one changes a seed's duel.
+const unseen_weight = 2
+const suspect_weight = 3 * unseen_weight
+const stone_weight_per_hour = suspect_weight / 2
+
+// For pointing, only the order counts: any stone has to outweigh a suspect, and a suspect any other
+// place, or `follows_picture` can't be proved.
+const stone_weight_at_dawn = 100
+
 fn choose_look(memories: [Event], hour: Hour, edit dice: Rng) -> Place {
   imagined = picture.imagine(memories)
   best_first(ring.places, edit dice, center => {
@@ -10,11 +21,21 @@ fn choose_look(memories: [Event], hour: Hour, edit dice: Rng) -> Place {
 
 // How much the mother wants to see a place. She goes back to a stone as the sight of it grows old.
 fn curiosity(belief: Belief, now: Hour) -> Int {
-  if belief.stone() is some(glimpse) { 3 * (now - glimpse.hour) } else { doubt(belief) }
+  if belief.stone() is some(glimpse) {
+    stone_weight_per_hour * (now - glimpse.hour)
+  } else {
+    doubt(belief)
+  }
 }
 
 fn doubt(belief: Belief) -> Int {
-  if belief.is_in_doubt() { 6 } else if belief.glimpse is none { 2 } else { 0 }
+  if belief.is_in_doubt() {
+    suspect_weight
+  } else if belief.glimpse is none {
+    unseen_weight
+  } else {
+    0
+  }
 }
 
 // She takes the first choice of suspects that can win. If she has forgotten so much that none can,
@@ -47,6 +68,12 @@ fn rank_places(imagined: Picture, edit dice: Rng) -> List<Place> {
   best_first(ring.places, edit dice, place => suspicion(imagined.at(place)))
 }
 
+// How much the mother wants to point at a place: stones first, the freshest sight leading, and then
+// whatever she doubts most.
+fn suspicion(belief: Belief) -> Int {
+  if belief.stone() is some(glimpse) { stone_weight_at_dawn + glimpse.hour } else { doubt(belief) }
+}
+
 // Lists every sequence of three of the places, even those that repeat one. Earlier places are tried
 // first.
 fn triples(places: [Place]) -> List<Accusation> {
@@ -76,10 +103,4 @@ fn finds_all(accusation: Accusation, stones: Stones) -> Bool {
   claim result == every place: Place { accusation.has(place) or not stones.at(place) }
 
   ring.places.all(place => accusation.has(place) or not stones.at(place))
-}
-
-// How much the mother wants to point at a place: stones first, the freshest sight leading, and then
-// whatever she doubts most.
-fn suspicion(belief: Belief) -> Int {
-  if belief.stone() is some(glimpse) { 100 + glimpse.hour } else { doubt(belief) }
 }
