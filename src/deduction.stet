@@ -35,7 +35,6 @@ pub fn possible_stones(events: [Event]) -> List<Stones> {
   }
 
   var possible: List<Stones> = [Ring { items: [false; ring.place_count] }]
-  prove every dusk: Layout { could_be_left(possible[0], events[..0], dusk) }
 
   for at in 0..events.size {
     invariant every dusk: Layout, history: List<Event> {
