@@ -90,16 +90,16 @@ test "a suspicion is neither right nor wrong" {
 test "an egg stays in doubt if the stone that she found may be from an earlier clack" {
   // Egg F is stolen in hour 3, when she sees the stone from hour 1. She never sees its place again.
   hours = [
-    "11 8,6 8,swap 11,look 9",
-    "8 7,4 1,look 7",
-    "9 6,1 11,swap 8,look 12",
-    "6 9,10 12,look 4",
-    "5 8,12 3,pass,look 12",
-    "4 1,10 9,swap 3,look 2",
-    "5 4,2 12,look 12",
+    "11 8 / 6 8 / swap 11 / look 9",
+    "8 7 / 4 1 / look 7",
+    "9 6 / 1 11 / swap 8 / look 12",
+    "6 9 / 10 12 / look 4",
+    "5 8 / 12 3 / pass / look 12",
+    "4 1 / 10 9 / swap 3 / look 2",
+    "5 4 / 2 12 / look 12",
   ]
   var duel = Duel(:thief, 24, 12)
-  for line in hours.join(",").split(',') {
+  for line in hours.join(" / ").split('/') {
     move = commands.parse_move(line, duel.game.phase)
     _ = duel.play(move)
   }
