@@ -37,14 +37,17 @@ The night:
 
 The computer:
 
-- The layout at dusk isn't one of its memories. It knows only the eggs that it has seen.
-- When the mother finds a new stone, she stops suspecting the other places of its clack. If it
+- The layout at dusk isn't one of its memories. It knows only the eggs that it has seen, and gives
+  up on an egg's place just when it sees the egg elsewhere.
+- The thief may wait out an odd hour. In an even one it passes only for the reason given above.
+- The mother suspects what she remembers being shuffled in the hour of a clack, and doesn't remember
+  seeing since. When she finds a new stone, she stops suspecting the other places of its clack. If it
   could have come with either of two clacks, she goes on suspecting the places of both.
 - Stones look alike, and the remembered nest doesn't count them. After a lost shuffle it may show
   one stone in two places, and so more than three. It may suspect places after all three are found.
-- At any limit, the mother points at suspects that could win if her held memories were the whole
-  night. Luck chooses among those, with no regard to the odds, or among all her suspects if none
-  could win.
+- The mother points first at the stones that she imagines, starting with the most recently seen, and
+  then at suspects that could win if her held memories were the whole night. Luck chooses among
+  those, with no regard to the odds, or among all her suspects if none could win.
 
 The terminal:
 

@@ -1,8 +1,10 @@
-// The instructions and --help.
+// The instructions, --help and the example in README.md.
 import server/scenarios
 import ../game { Role }
 import ../main { play_lines, with_tool }
 import ./sample_nights { watchful_night }
+
+const readme: [u8] = embed "../../README.md"
 
 fn too_wide(text: Str) -> List<Text> {
   text.lines().filter(line => line.char_count() > 80).map(line => copy line)
@@ -60,5 +62,20 @@ test "every line of the instructions fits in 80 columns" with scenarios {
     transcript = play_lines("{role} --seed 1 --memory {limit}{rounds}", "help / quit")
     expect transcript.count("An oviraptor broods") == 2
     expect too_wide(transcript) == []
+  })
+}
+
+test "the example in README.md runs as shown" with scenarios {
+  page = readme.utf8_lossy()
+  (_, some(section)) = page.cut_text("## An example\n\nRun `tmp/main ") else panic("no example")
+  arguments = section.cut('`').0
+  shown = section.cut_text("\n## ").0
+    .lines()
+    .filter(line => line.is_empty() or line.starts_with("    "))
+    .map(line => copy line.trim_prefix("    "))
+  typed = shown.filter_map(line => line.strip_prefix("> ")).join(" / ")
+  printed = shown.filter(line => not line.starts_with("> ")).join("\n")
+  with_tool(() => {
+    expect play_lines(arguments, typed).ends_with("over her eggs.\n\n{printed.trim()}\n")
   })
 }
