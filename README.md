@@ -123,10 +123,10 @@ proofs begin once a line has been read as a move, and end before what happened i
 - **The computer really forgets.** It never holds more memories than its limit, and drops one only
   when it's full, in the order given above. With room for 24, it drops none.
 - **The computer doesn't cheat.** Its move depends only on the memories that it holds, the turn and
-  that night's luck. It makes up no egg, stone or suspect, and always comes to a legal move.
-- **The computer uses what it remembers.** It points at the stones that it remembers before any other
-  place, and never swaps one. If it has forgotten nothing, it's wrong about no place that it's sure
-  of, and its three places could be right, given all that it has seen. It may still guess wrong.
+  that night's luck. It imagines nothing that they give no ground for, and always finds a legal move.
+- **The computer uses what it remembers.** It points first where it remembers stones, and never
+  swaps there. If it has forgotten nothing, it's wrong about no place that it's sure of, and its three
+  places could win, given all that it has seen and heard. It may still guess wrong.
 - **Each dusk and dawn of a match follows the rules above** for the roles, the nests, the score and
   the limit, and the computer starts each night with no memories.
 - **Nothing that you type can crash the game,** as long as memory lasts and its output can be written.
